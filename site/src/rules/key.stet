@@ -1,0 +1,30 @@
+// The shape of the player: a brass key.
+import ./vector { Vector }
+
+// From the middle of the key to its tip, or to the far edge of its bow.
+pub const half_length = 46.0
+
+// The key fits in a capsule: everything within `girth` of a line that's called its spine.
+pub const girth = 11.0
+pub const half_spine = half_length - girth
+
+pub type Tooth = short | middle | tall
+
+// A pattern of teeth, read from the bow to the tip.
+pub type Teeth = [Tooth; 4]
+
+pub data Pose { center: Vector, angle: F64 }
+
+pub fn Pose.facing(self) -> Vector { Vector.toward(@angle) }
+
+// The point on the key's axis that's this far from its middle, toward the tip.
+pub fn Pose.along(self, distance: F64) -> Vector { @center + @facing() * distance }
+
+pub fn Pose.tip(self) -> Vector { @along(half_length) }
+pub fn Pose.bow(self) -> Vector { @along(-half_length) }
+
+// Points along the spine, so close together that their circles of radius `girth` cover the key.
+pub fn Pose.beads(self) -> List<Vector> {
+  facing = @facing()
+  List.filled_by(9, i => @center + facing * (half_spine * F64(i - 4) / 4.0))
+}
