@@ -95,6 +95,20 @@ pub fn Floor.eject(self, point: Vector, radius: F64) -> Vector {
   center
 }
 
+// The sum of the pushes of all the walls that are within a tile of a point. They cancel out in the
+// middle of a gap.
+pub fn Floor.crowding(self, point: Vector) -> Vector {
+  var total = Vector {}
+  for (right, down) in around {
+    neighbor = Cell.at(point).moved(right, down)
+    if @is_open(neighbor) { continue }
+    away = point - neighbor.nearest_point(point)
+    total += away.unit() * max(0.0, tile - away.length())
+  }
+
+  total
+}
+
 // The steps to a cell's neighbors, with the straight ones first.
 pub const around = [(1, 0), (-1, 0), (0, 1), (0, -1), (1, 1), (1, -1), (-1, 1), (-1, -1)]
 

@@ -84,9 +84,9 @@ pub fn Skin.ooze(edit self, floor: Floor, heart: Vector, seconds: F64) {
     offset = point - heart
     slack = @reach * ripple(offset.angle(), seconds) - offset.length()
     bend = (before.mix(after, 0.5) - point).dot(outward)
-    surge = (@surges[i] * damping + slack * stiffness + bend * tension * 0.6)
-    step = surge.clamp(-fastest_surge, fastest_surge) + bend * tension
-    next = floor.eject(point + outward * step.clamp(-fastest_surge, fastest_surge), 1.0)
+    surge = @surges[i] * damping + slack * stiffness + bend * tension * 0.6
+    step = (surge + bend * tension).clamp(-fastest_surge, fastest_surge)
+    next = floor.eject(point + outward * step, 1.0)
 
     // A point that a wall has stopped loses its speed.
     @surges[i] = (next - point).dot(outward) - bend * tension
@@ -119,11 +119,26 @@ fn evenly_spaced(ring: [Vector]) -> List<Vector> {
 
 // Pushes out any part of the skin that's too close to the key.
 pub fn Skin.stretch_over(edit self, pose: Pose) {
-  (back, front) = (pose.along(-half_spine), pose.along(half_spine))
-  for edit point in @points {
-    nearest = point.nearest_on_segment(back, front)
-    if point.distance_to(nearest) < sleeve { point = nearest + (point - nearest).unit() * sleeve }
+  spine = (pose.along(-half_spine), pose.along(half_spine))
+  for i in 0..@points.size {
+    push = push_off(spine, @points[i], sleeve)
+    @points[i] += push
+    if push != Vector {} { @surges[i] = max(@surges[i], 0.0) }
   }
+
+  // Round an end of the key the points spread out, and the edges between them need a push too.
+  for i in 0..@points.size {
+    next = (i + 1) % @points.size
+    push = push_off(spine, @points[i].mix(@points[next], 0.5), sleeve - 1.5)
+    @points[i] += push
+    @points[next] += push
+  }
+}
+
+// The shortest move that puts a point at least `distance` from the spine.
+fn push_off(spine: (Vector, Vector), point: Vector, distance: F64) -> Vector {
+  offset = point - point.nearest_on_segment(spine.0, spine.1)
+  offset.unit() * max(0.0, distance - offset.length())
 }
 
 // Sends a bulge out from a spot, which then wobbles away.
