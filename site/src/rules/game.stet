@@ -1,0 +1,181 @@
+// One attempt at a dungeon, from the first tick until the key is in a lock or down a drain.
+import ./belly { Belly }
+import ./floor { Floor, Gap }
+import ./key { Pose, Teeth }
+import ./lock { Lock, Refusal }
+import ./plan { Lure, Plan }
+import ./scent { Scent }
+import ./slime { Slime, crawl_speed, flinch_speed }
+import ./swimming { Helm }
+import ./urge { Poke, Urge, flinch_ticks, ticks_per_second }
+import ./vector { Vector }
+
+// The heart has to be this close to eat something, or to fall down it.
+const bite_range = 30.0
+
+// The skin is numb for this many ticks after a poke, and always for this far round a keyhole.
+const numb_ticks = 32
+const numb_range = 52.0
+
+// A lock rattles for this many ticks after it has refused the key.
+pub const rattle_ticks = 60
+
+pub data Smell { lure: Lure, place: Vector, scent: Scent, bites_left: Int }
+pub data Rebuff { lock: Lock, reason: Refusal, tick: Int }
+
+pub type Fate = swallowed | unlocked(lock: Lock) | drained(drain: Vector)
+
+// Something that's worth a sound or a splash.
+pub type Event =
+  | poked(spot: Vector)
+  | ate(place: Vector)
+  | jammed(gap: Gap)
+  | refused(lock: Lock)
+  | unlocked(lock: Lock)
+  | drained
+
+pub type Game {
+  pub readonly floor: Floor,
+  pub readonly gaps: List<Gap>,
+  pub readonly locks: List<Lock>,
+  pub readonly smells: List<Smell>,
+  pub readonly belly: Belly,
+  pub readonly teeth: Teeth,
+  pub readonly fate: Fate = :swallowed,
+  pub readonly ticks: Int = 0,
+  pub readonly last_poke: Poke? = none,
+  pub readonly last_rebuff: Rebuff? = none,
+}
+  // A dungeon is won only at one of its own locks, by the right teeth, entering tip first.
+  claim if @fate is :unlocked(lock) {
+    @locks.any(own => identical(own, lock))
+      and lock.teeth == @teeth
+      and lock.is_at_mouth(@belly.key.pose.tip())
+      and lock.is_lined_up(@belly.key.pose)
+  }
+
+pub fn Game.new(plan: Plan) -> Game {
+  floor = plan.floor()
+  smells = plan.lures().map(((lure, place)) => Smell {
+    lure,
+    place,
+    scent: Scent(floor, place),
+    bites_left: lure.bites,
+  })
+
+  Game {
+    floor,
+    gaps: floor.gaps(),
+    locks: plan.placed_locks(),
+    smells,
+    belly: Belly(plan.start(), 0.0),
+    teeth: plan.teeth,
+  }
+}
+
+pub fn Game.pose(self) -> Pose { @belly.key.pose }
+pub fn Game.heart(self) -> Vector { @belly.slime.heart }
+pub fn Game.seconds(self) -> F64 { F64(@ticks) / F64(ticks_per_second) }
+pub fn Game.jam(self) -> Gap? { @belly.jam(@gaps) }
+
+// How strong each smell is where the slime is.
+pub fn Game.strengths(self) -> List<Size> {
+  @smells.map(smell => smell.scent.strength_at(@floor, @heart(), smell.lure.potency))
+}
+
+pub fn Game.urge(self) -> Urge {
+  claim urge.obeys(result, @strengths(), @last_poke)
+
+  urge.choose(@strengths(), @last_poke)
+}
+
+// The velocity that the slime is trying for.
+fn Game.wanted_velocity(self) -> Vector {
+  match @urge() {
+    :rest => Vector {}
+    :flee(away) => {
+      worn_off = F64(@last_poke?.ticks_ago else 0) / F64(flinch_ticks)
+      away * (flinch_speed * (1.0 - 0.8 * worn_off))
+    }
+    :follow(index) => {
+      smell = @smells[index]
+      eagerness = min(@heart().distance_to(smell.place) / bite_range, 1.0)
+      smell.scent.bearing(@floor, @heart()) * (crawl_speed * eagerness)
+    }
+  }
+}
+
+// Moves the game on by a tick, and returns what happened.
+pub fn Game.advance(edit self, helm: Helm) -> List<Event> {
+  // Once the game is over, nothing changes how it ended.
+  claim if old @fate is not :swallowed { identical(self, old self) }
+
+  var events = List<Event>()
+  if @fate is not :swallowed { return events }
+
+  @ticks += 1
+  if edit @last_poke is some(poke) and poke.ticks_ago < flinch_ticks { poke.ticks_ago += 1 }
+  was_jammed = @jam() is not none
+  _ = @belly.advance(@floor, @gaps, @wanted_velocity(), helm, @seconds())
+  if not was_jammed and @jam() is some(gap) { events.push(:jammed(gap)) }
+
+  if helm.stroke == :forward { @poke(edit events) }
+  @try_locks(edit events)
+  if @fate is :swallowed { @feed(edit events) }
+  events
+}
+
+fn Game.poke(edit self, edit events: List<Event>) {
+  require @fate is :swallowed
+
+  if @last_poke is some(poke) and poke.ticks_ago < numb_ticks { return }
+  spot = @belly.key.skin_at_tip(@belly.slime.skin) else return
+  if @locks.any(lock => lock.mouth.distance_to(spot) < numb_range) { return }
+  @last_poke = Poke { ticks_ago: 0, spot, away: (@heart() - spot).unit() }
+  @belly.rebound(spot)
+  events.push(:poked(spot))
+}
+
+fn Game.try_locks(edit self, edit events: List<Event>) {
+  require @fate is :swallowed
+
+  // The right key is never turned away.
+  claim (@fate is :unlocked(_))
+    == old @locks.any(lock => lock.answer(@belly.key.pose, @teeth) == :opens)
+
+  if @locks.first_where(lock => lock.answer(@belly.key.pose, @teeth) == :opens) is some(lock) {
+    @fate = :unlocked(lock)
+    events.push(:unlocked(lock))
+    return
+  }
+
+  if @rebuff() is not none { return }
+  for lock in @locks {
+    :refuses(reason) = lock.answer(@pose(), @teeth) else continue
+    @last_rebuff = Rebuff { lock, reason, tick: @ticks }
+    events.push(:refused(lock))
+  }
+}
+
+// The refusal that a lock is still rattling from.
+pub fn Game.rebuff(self) -> Rebuff? {
+  rebuff = try @last_rebuff
+  if @ticks - rebuff.tick < rattle_ticks { rebuff } else { none }
+}
+
+// The slime eats only what it came for, but it falls down any drain.
+fn Game.feed(edit self, edit events: List<Event>) {
+  heart = @heart()
+  for smell in @smells {
+    if smell.lure == :drain and heart.distance_to(smell.place) < bite_range {
+      @fate = :drained(smell.place)
+      events.push(:drained)
+      return
+    }
+  }
+
+  :follow(index) = @urge() else return
+  if heart.distance_to(@smells[index].place) >= bite_range { return }
+  @smells[index].bites_left -= 1
+  if @smells[index].bites_left == 0 { events.push(:ate(@smells.remove(index).place)) }
+}

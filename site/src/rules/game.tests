@@ -1,0 +1,111 @@
+fn corridor() -> Game {
+  Game(Plan {
+    name: "Test",
+    hint: "",
+    teeth: [:tall; 4],
+    locks: [],
+    map: [
+      "######################",
+      "#....................#",
+      "#..h......S.c......O.#",
+      "#....................#",
+      "######################",
+    ],
+  })
+}
+
+fn hall(map_row: Text) -> Game {
+  open = "#...................#"
+  map: List<Text> = [open, open, open, open, map_row, open, open, open, open]
+  Game(Plan { name: "Test", hint: "", teeth: [:tall; 4], locks: [], map })
+}
+
+fn run(edit game: Game, helm: Helm, ticks: Int) -> List<Event> {
+  var events = List<Event>()
+  for _ in 0..ticks { events += game.advance(helm) }
+
+  events
+}
+
+// Swims one way until something happens, or for five seconds.
+fn swim(edit game: Game, direction: Vector, stroke: swimming.Stroke = :forward) -> List<Event> {
+  for _ in 0..300 {
+    helm = Helm.toward(game.pose(), direction)
+    events = game.advance(if helm.stroke == :drift { helm } else { Helm { ..helm, stroke } })
+    if not events.is_empty() { return events }
+  }
+
+  []
+}
+
+const north = Vector { y: -1.0 }
+
+test "left alone, the slime eats the strongest smell first, and ends down the drain" {
+  var game = corridor()
+
+  // The ham is 7 tiles off, the cheese 2 and the drain 9.
+  expect game.smells.map(smell => smell.lure) == [:drain, :cheese, :ham]
+  expect game.strengths() == [450 * 6 / 15, 700 * 6 / 8, 1000 * 6 / 13]
+
+  events = run(edit game, Helm {}, 3000)
+  (cheese, ham) = (Vector { x: 600.0, y: 120.0 }, Vector { x: 168.0, y: 120.0 })
+  expect events == [:ate(cheese), :ate(ham), :drained]
+  expect game.fate == :drained(Vector { x: 936.0, y: 120.0 })
+}
+
+test "a far smell wins if it's strong enough" {
+  var game = hall("#k........S..m......#")
+  _ = run(edit game, Helm {}, 120)
+  expect game.heart().x < 504.0 - 60.0
+}
+
+test "with nothing to smell, the slime stays where it is" {
+  var game = hall("#.........S.........#")
+  _ = run(edit game, Helm {}, 120)
+  expect game.heart() == Vector { x: 504.0, y: 216.0 }
+}
+
+test "a poke sends the slime the other way, and then it goes back to its smell" {
+  var game = hall("#.........S.......c.#")
+  direction = each(north, north * -1.0, Vector { x: 1.0 })
+  expect swim(edit game, direction) is [:poked(_)]
+
+  before = game.heart()
+  _ = run(edit game, Helm {}, 74)
+  expect (game.heart() - before).dot(direction) < -70.0
+  expect game.urge() is :flee(_)
+
+  _ = run(edit game, Helm {}, 1)
+  expect game.urge() == :follow(0)
+}
+
+test "backing into the skin isn't a poke" {
+  var game = hall("#.........S.........#")
+  expect run(edit game, Helm { stroke: :backward }, 300).is_empty()
+}
+
+// The slime has nothing to smell, so it stays under the lock.
+fn at_lock(lock_teeth: Teeth) -> Game {
+  map: List<Text> = ["####1####", "#.......#", "#...S...#", "#.......#", "#.......#", "#########"]
+  Game(Plan { name: "Test", hint: "", teeth: [:tall; 4], locks: [lock_teeth], map })
+}
+
+test "the right key opens the lock, and then the game stands still" {
+  var game = at_lock([:tall; 4])
+  expect swim(edit game, north) == [:unlocked(game.locks[0])]
+  ticks = game.ticks
+  expect run(edit game, Helm { turn: :left }, 10).is_empty() and game.ticks == ticks
+}
+
+test "a lock refuses the wrong teeth, and pressing on it doesn't poke the slime" {
+  var game = at_lock([:tall, :tall, :tall, :middle])
+  for _ in 0..3 { expect swim(edit game, north) == [:refused(game.locks[0])] }
+
+  expect game.rebuff()?.reason == :wrong_teeth and game.fate == :swallowed
+}
+
+test "a lock refuses the right key if it backs in" {
+  var game = at_lock([:tall; 4])
+  expect swim(edit game, north * -1.0, stroke: :backward) == [:refused(game.locks[0])]
+  expect game.rebuff()?.reason == :bow_first and game.fate == :swallowed
+}

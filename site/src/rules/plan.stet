@@ -1,0 +1,58 @@
+// How a dungeon is written down. Its map has a character for each tile:
+//
+//     #  wall       S  the slime         m c h k  things to eat
+//     .  floor      O  a drain           1 2 3    locks, which are set in walls
+import ./floor { Cell, Floor, around, tile }
+import ./key { Teeth }
+import ./lock { Lock }
+import ./vector { Vector }
+
+// Anything that the slime can smell. It takes `bites` ticks to eat.
+pub table Lure | mark: u8 | label: Str | potency: Size | bites: Int {
+  mushroom     | 'm'      | "mushroom" | 400           | 240
+  drain        | 'O'      | "drain"    | 450           | 1
+  cheese       | 'c'      | "cheese"   | 700           | 300
+  ham          | 'h'      | "ham"      | 1000          | 300
+  cake         | 'k'      | "cake"     | 1500          | 300
+}
+
+// The first of `locks` is the pattern of the lock that's marked 1, and so on.
+pub data Plan { name: Text, hint: Text, teeth: Teeth, locks: List<Teeth>, map: List<Text> }
+
+const lock_marks = "123"
+
+pub fn Plan.floor(self) -> Floor { Floor(@map, solid: "#" + lock_marks) }
+
+pub fn Plan.cells_marked(self, mark: u8) -> List<Cell> {
+  var found = List<Cell>()
+  for row, line in @map {
+    for column, other in line.bytes {
+      if other == mark { found.push(Cell { column, row }) }
+    }
+  }
+
+  found
+}
+
+fn Plan.only_cell(self, mark: u8) -> Cell {
+  [cell] = @cells_marked(mark) else panic("the map has just one {Char(mark)}")
+  cell
+}
+
+pub fn Plan.start(self) -> Vector { @only_cell('S').center() }
+
+pub fn Plan.lures(self) -> List<(Lure, Vector)> {
+  Lure.all.flat_map(lure => @cells_marked(lure.mark).map(cell => (lure, cell.center())))
+}
+
+// Each lock faces the floor that's beside it.
+pub fn Plan.placed_locks(self) -> List<Lock> {
+  floor = @floor()
+  List.filled_by(@locks.size, i => {
+    cell = @only_cell(lock_marks[i])
+    side = around[..4].first_where(((right, down)) => floor.is_open(cell.moved(right, down)))
+    (right, down) = side else panic("a lock has floor beside it")
+    inward = Vector { x: F64(-right), y: F64(-down) }
+    Lock { mouth: cell.center() - inward * (tile / 2.0), inward, teeth: @locks[i] }
+  })
+}
