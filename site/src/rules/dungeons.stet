@@ -1,0 +1,110 @@
+// The dungeons, in the order that they're played. plan.stet explains the maps.
+import ./plan { Plan }
+
+pub const all: List<Plan> = [
+  Plan {
+    name: "The Pantry",
+    hint: "The slime is off to the cheese. While it eats, swim tip first into the keyhole.",
+    teeth: [:tall, :short, :middle, :tall],
+    locks: [[:tall, :short, :middle, :tall]],
+    map: [
+      "#######################",
+      "#......################",
+      "#......#####1##########",
+      "#.....................#",
+      "#..S........c.........#",
+      "#.....................#",
+      "#......##########.....#",
+      "#......##########..O..#",
+      "#################.....#",
+      "#######################",
+    ],
+  },
+  Plan {
+    name: "A Ticklish Matter",
+    hint: "Paddle your tip into the skin, and the slime flinches the other way. To send it up, poke down.",
+    teeth: [:middle, :tall, :short, :middle],
+    locks: [[:middle, :tall, :short, :middle]],
+    map: [
+      "###########1############",
+      "########.......#########",
+      "########...m...#########",
+      "########.......#########",
+      "########.......#########",
+      "########.......#########",
+      "#......................#",
+      "#......................#",
+      "#..S............c....O.#",
+      "#......................#",
+      "#......................#",
+      "########################",
+    ],
+  },
+  Plan {
+    name: "Mind the Gap",
+    hint: "A key that's crosswise jams in a gap, so turn to slip through. There's no snack at this lock: catch it as you pass.",
+    teeth: [:short, :tall, :tall, :short],
+    locks: [[:short, :tall, :tall, :short]],
+    map: [
+      "#########################",
+      "#......#......#.........#",
+      "#......#......#.........#",
+      "#..S.......m............#",
+      "#......#......#.........#",
+      "#......#......#.........#",
+      "####################.####",
+      "#......##########.......#",
+      "#......##########.......#",
+      "#..O....................#",
+      "#...................c...#",
+      "#.......................#",
+      "############1############",
+    ],
+  },
+  Plan {
+    name: "Three Doors",
+    hint: "Only one of these locks has your teeth. The slime has no idea which.",
+    teeth: [:tall, :middle, :short, :middle],
+    locks: [
+      [:tall, :middle, :middle, :short],
+      [:middle, :short, :middle, :tall],
+      [:tall, :middle, :short, :middle],
+    ],
+    map: [
+      "########1##########2#######",
+      "######......####......#####",
+      "######..c...####...h..#####",
+      "######......####......#####",
+      "#.........................#",
+      "#.........................#",
+      "#..S......................#",
+      "#.......................O.#",
+      "#.........................#",
+      "##########.......##########",
+      "##########.......##########",
+      "##########.......##########",
+      "#############3#############",
+    ],
+  },
+  Plan {
+    name: "The Sewers",
+    hint: "Every drain smells like dinner. Tickle the slime between them.",
+    teeth: [:middle, :middle, :tall, :short],
+    locks: [[:middle, :middle, :tall, :short]],
+    map: [
+      "############################",
+      "#......##..................#",
+      "#......##....O.......O.....#",
+      "#..S...##..................#",
+      "#......##..................#",
+      "#......##..................#",
+      "#......##........##........#",
+      "#................##........#",
+      "#.........c......##........#",
+      "#................##........#",
+      "#....O.......O...##....m...#",
+      "#................##........#",
+      "#######################1####",
+    ],
+  },
+]

@@ -1,0 +1,53 @@
+// A stand-in for a player. It has only the player's controls.
+import ./game { Game }
+import ./lock { Lock }
+import ./scent { Scent }
+import ./swimming { Helm }
+import ./vector { Vector }
+
+// Lets the slime go its own way, with the key lined up so that it doesn't jam.
+pub fn ride(game: Game) -> Helm {
+  gap = game.gaps.first_where(it => it.center.distance_to(game.pose().center) < 130.0)
+  axis = gap?.axis else return Helm {}
+  line = if game.pose().facing().dot(axis) < 0.0 { axis * -1.0 } else { axis }
+  Helm { turn: Helm.toward(game.pose(), line).turn }
+}
+
+// Pokes the slime from behind, to drive it along a scent.
+pub fn herd(game: Game, way: Scent) -> Helm {
+  backward = way.bearing(game.floor, game.heart()) * -1.0
+  aim_at(game, game.heart() + backward * 105.0)
+}
+
+pub fn aim_at(game: Game, place: Vector) -> Helm {
+  Helm.toward(game.pose(), place - game.pose().center)
+}
+
+// Gets in front of a keyhole, and then swims at it.
+pub fn dock(game: Game, lock: Lock) -> Helm {
+  offset = game.pose().center - lock.mouth
+  is_in_front = offset.cross(lock.inward).abs() < -offset.dot(lock.inward) * 0.5
+  aim_at(game, if is_in_front { lock.mouth } else { lock.mouth - lock.inward * 75.0 })
+}
+
+// Steers until `is_done`, or until the game or two minutes are over.
+pub fn steer(edit game: Game, helm: fn(Game) -> Helm, is_done: fn(Game) -> Bool) {
+  while game.fate is :swallowed and game.seconds() < 120.0 and not is_done(game) {
+    _ = game.advance(helm(game))
+  }
+}
+
+pub fn herd_to(edit game: Game, place: Vector, within: F64 = 70.0) {
+  way = Scent(game.floor, place)
+  steer(edit game, it => herd(it, way), it => it.heart().distance_to(place) < within)
+}
+
+// Drives the slime to the lock that fits, and comes round again after each miss.
+pub fn finish(edit game: Game) {
+  lock = game.locks.first_where(it => it.teeth == game.teeth) else panic("no lock fits the key")
+  porch = lock.mouth - lock.inward * 40.0
+  while game.fate is :swallowed and game.seconds() < 120.0 {
+    herd_to(edit game, porch, within: 85.0)
+    steer(edit game, it => dock(it, lock), it => it.heart().distance_to(porch) > 110.0)
+  }
+}
