@@ -3,7 +3,6 @@ import ./floor { Cell }
 import ./game { Game }
 import ./pilot
 import ./swimming { Helm, Stroke, Turn }
-import ./vector { Vector }
 
 fn start(name: Str) -> Game {
   Game(all.first_where(plan => plan.name == name) else panic("no dungeon is called {name}"))
@@ -57,7 +56,7 @@ test "a player who mashes the keys never freezes the slime, or gets the key into
       _ = game.advance(helm)
       if game.fate is not :swallowed { return }
       expect game.belly.slime.skin.points != before
-      expect game.pose().beads().all(bead => game.floor.eject(bead, 10.0) == bead)
+      expect game.pose().beads().all(bead => game.floor.eject(bead, 13.0) == bead)
     }
   }
 }

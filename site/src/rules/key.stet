@@ -5,7 +5,7 @@ import ./vector { Vector }
 pub const half_length = 46.0
 
 // The key fits in a capsule: everything within `girth` of a line that's called its spine.
-pub const girth = 11.0
+pub const girth = 13.0
 pub const half_spine = half_length - girth
 
 pub type Tooth = short | middle | tall

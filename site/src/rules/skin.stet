@@ -8,7 +8,7 @@ pub const resting_radius = 104.0
 
 // The skin keeps this far from the key's spine. That's more than the key's girth, since the skin
 // sags between its points.
-pub const sleeve = girth + 4.0
+pub const sleeve = girth + 3.5
 
 const point_count = 72
 const resting_area = pi * resting_radius * resting_radius

@@ -7,10 +7,10 @@ fn key_at(x: F64, angle: F64) -> Pose { Pose { center: middle + Vector { x }, an
 test "the skin holds a key until any part of it would touch" {
   skin = Skin.around(middle)
 
-  // The radius is 104. The key reaches 46 ahead, and 11 to each side of a spine that's 70 long.
+  // The radius is 104. The key reaches 46 ahead, and 13 to each side of a spine that's 66 long.
   expect skin.holds(key_at(57.0, 0.0)) and not skin.holds(key_at(59.0, 0.0))
   expect skin.holds(key_at(57.0, pi)) and not skin.holds(key_at(59.0, pi))
-  expect skin.holds(key_at(85.0, pi / 2.0)) and not skin.holds(key_at(87.0, pi / 2.0))
+  expect skin.holds(key_at(84.0, pi / 2.0)) and not skin.holds(key_at(86.0, pi / 2.0))
   expect not skin.holds(key_at(200.0, 0.0)) and not skin.holds(key_at(-200.0, 0.0))
 }
 
