@@ -1,4 +1,5 @@
 // The game that's being played, and the clock that drives it.
+import ./art/scene { Scene }
 import ./controls
 import ./rules/dungeons
 import ./rules/game { Game }
@@ -7,6 +8,7 @@ import ./rules/urge { ticks_per_second }
 const tick_seconds = 1.0 / F64(ticks_per_second)
 
 pub var game = Game(dungeons.all[0])
+pub var scene = Scene(@game)
 
 // Time that has passed, and is too short for a tick.
 var spare_seconds = 0.0
@@ -17,6 +19,8 @@ pub fn pass_time(seconds: F64) {
   // Rounding to the nearest tick keeps a screen of 60 frames a second at one tick to a frame.
   while @spare_seconds > tick_seconds / 2.0 {
     @spare_seconds -= tick_seconds
-    _ = @game.advance(controls.helm())
+    helm = controls.helm()
+    events = @game.advance(helm)
+    @scene.advance(@game, helm, events)
   }
 }

@@ -2,7 +2,6 @@
 import browser
 import ./art/camera { Camera }
 import ./art/ink { Pen }
-import ./art/scene
 import ./art/stonework
 import ./rules/vector { Vector }
 import ./session
@@ -27,7 +26,7 @@ fn animate(canvas: HTMLCanvasElement) {
     camera = Camera.on(session.game.heart(), session.game.floor.size(), screen, 1.0)
     begin_frame(canvas, pen, camera, screen)
     if stones is some(picture) { stonework.show(pen, picture) }
-    scene.draw(pen, session.game)
+    session.scene.draw(pen, session.game)
   }
 }
 

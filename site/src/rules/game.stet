@@ -174,8 +174,13 @@ fn Game.feed(edit self, edit events: List<Event>) {
     }
   }
 
-  :follow(index) = @urge() else return
-  if heart.distance_to(@smells[index].place) >= bite_range { return }
+  index = @meal() else return
   @smells[index].bites_left -= 1
   if @smells[index].bites_left == 0 { events.push(:ate(@smells.remove(index).place)) }
+}
+
+// Which of the smells the slime is eating.
+pub fn Game.meal(self) -> Int? {
+  :follow(index) = @urge() else return none
+  if @heart().distance_to(@smells[index].place) < bite_range { index } else { none }
 }
