@@ -7,7 +7,8 @@ import ./rules/urge { ticks_per_second }
 
 const tick_seconds = 1.0 / F64(ticks_per_second)
 
-pub var game = Game(dungeons.all[0])
+pub var plan = dungeons.all[0]
+pub var game = Game(@plan)
 pub var scene = Scene(@game)
 
 // Time that has passed, and is too short for a tick.

@@ -15,7 +15,7 @@ pub view Stage() {
 
 fn animate(canvas: HTMLCanvasElement) {
   pen = canvas.get_context("2d") else return
-  stones = stonework.paint(session.game.floor)
+  stones = stonework.paint(session.plan.floor_without_gate())
   var last_frame = await Window.next_frame()
   loop {
     now = await Window.next_frame()

@@ -11,6 +11,7 @@ import ../rules/vector { Vector }
 import ./brass
 import ./doors
 import ./face { Face, Mood }
+import ./fixtures
 import ./ink { Pen }
 import ./jelly
 import ./lures
@@ -69,6 +70,7 @@ fn Scene.splash(edit self, event: Event) {
     :poked(spot) => @sparks.burst(spot, 12, 2.6, "180 255 120")
     :ate(place) => @sparks.burst(place, 14, 2.2, "255 230 160")
     :jammed(gap) => @sparks.burst(gap.center, 14, 3.0, "180 255 120")
+    :gate_opened(gate) => for cell in gate { @sparks.burst(cell.center(), 12, 3.0, "200 200 230") }
     :refused(lock) => @sparks.burst(lock.mouth, 10, 2.6, "255 110 110")
     :unlocked(lock) => @sparks.burst(lock.mouth, 70, 7.0, "255 220 120")
     :drained => {}
@@ -77,6 +79,7 @@ fn Scene.splash(edit self, event: Event) {
 
 pub fn Scene.draw(self, pen: Pen, game: Game) {
   @draw_smear(pen)
+  if game.winch is some(winch) { fixtures.draw_winch(pen, winch) }
   @draw_smells(pen, game)
   for lock in game.locks { @draw_door(pen, game, lock) }
 
@@ -96,6 +99,7 @@ pub fn Scene.draw(self, pen: Pen, game: Game) {
     :drained(drain) => @draw_draining(pen, game, drain)
   }
 
+  if game.winch is some(winch) { fixtures.draw_progress(pen, winch) }
   @sparks.draw(pen)
 }
 

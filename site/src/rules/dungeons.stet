@@ -87,6 +87,28 @@ pub const all: List<Plan> = [
     ],
   },
   Plan {
+    name: "The Winch",
+    hint: "The gate rises only while the slime sits on the plate. Hold yourself crosswise, and it will have to.",
+    teeth: [:short, :middle, :tall, :middle],
+    locks: [[:short, :middle, :tall, :middle]],
+    map: [
+      "##########################",
+      "#........#...............#",
+      "#........#...............#",
+      "#..S....._............O..#",
+      "#........#...............#",
+      "#........#...............#",
+      "##############===#########",
+      "#############......#######",
+      "#.....#######......#######",
+      "#.....#######......#######",
+      "#..O...........h...#######",
+      "#..................#######",
+      "#..................#######",
+      "#########1################",
+    ],
+  },
+  Plan {
     name: "The Sewers",
     hint: "Every drain smells like dinner. Tickle the slime between them.",
     teeth: [:middle, :middle, :tall, :short],

@@ -45,6 +45,22 @@ test "the slime can be tickled past the drains" {
   expect game.fate is :unlocked(_)
 }
 
+test "a slime that only crawls over the plate leaves the gate shut, and never smells the ham" {
+  var game = start("The Winch")
+  pilot.steer(edit game, it => pilot.ride(it), _ => false)
+  expect game.winch?.lift() == 0.0
+  expect game.smells.map(smell => smell.lure) == [:drain, :drain, :ham]
+  expect game.strengths()[1..] == [0, 0]
+}
+
+test "jamming the slime on the plate opens the gate, and then it smells the ham" {
+  var game = start("The Winch")
+  pilot.open_gate(edit game)
+  expect game.jam() is not none and game.urge() == :follow(2)
+  pilot.finish(edit game)
+  expect game.fate is :unlocked(_)
+}
+
 // The skin ripples all the time, so it stands still only if a tick was refused.
 test "a player who mashes the keys never freezes the slime, or gets the key into a wall" {
   set_time_limit(120s)

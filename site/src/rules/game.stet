@@ -1,6 +1,6 @@
 // One attempt at a dungeon, from the first tick until the key is in a lock or down a drain.
 import ./belly { Belly }
-import ./floor { Floor, Gap }
+import ./floor { Cell, Floor, Gap }
 import ./key { Pose, Teeth }
 import ./lock { Lock, Refusal }
 import ./plan { Lure, Plan }
@@ -9,6 +9,7 @@ import ./slime { Slime, crawl_speed, flinch_speed }
 import ./swimming { Helm }
 import ./urge { Poke, Urge, flinch_ticks, ticks_per_second }
 import ./vector { Vector }
+import ./winch { Winch }
 
 // The heart has to be this close to eat something, or to fall down it.
 const bite_range = 30.0
@@ -30,6 +31,7 @@ pub type Event =
   | poked(spot: Vector)
   | ate(place: Vector)
   | jammed(gap: Gap)
+  | gate_opened(gate: List<Cell>)
   | refused(lock: Lock)
   | unlocked(lock: Lock)
   | drained
@@ -39,6 +41,7 @@ pub type Game {
   pub readonly gaps: List<Gap>,
   pub readonly locks: List<Lock>,
   pub readonly smells: List<Smell>,
+  pub readonly winch: Winch?,
   pub readonly belly: Belly,
   pub readonly teeth: Teeth,
   pub readonly fate: Fate = :swallowed,
@@ -68,6 +71,7 @@ pub fn Game.new(plan: Plan) -> Game {
     gaps: floor.gaps(),
     locks: plan.placed_locks(),
     smells,
+    winch: plan.winch(),
     belly: Belly(plan.start(), 0.0),
     teeth: plan.teeth,
   }
@@ -120,6 +124,7 @@ pub fn Game.advance(edit self, helm: Helm) -> List<Event> {
   if not was_jammed and @jam() is some(gap) { events.push(:jammed(gap)) }
 
   if helm.stroke == :forward { @poke(edit events) }
+  @wind_gate(edit events)
   @try_locks(edit events)
   if @fate is :swallowed { @feed(edit events) }
   events
@@ -134,6 +139,18 @@ fn Game.poke(edit self, edit events: List<Event>) {
   @last_poke = Poke { ticks_ago: 0, spot, away: (@heart() - spot).unit() }
   @belly.rebound(spot)
   events.push(:poked(spot))
+}
+
+fn Game.wind_gate(edit self, edit events: List<Event>) {
+  edit winch = @winch else return
+  was_open = winch.is_open()
+  winch.turn(@belly.slime.skin.surrounds(winch.plate))
+  if was_open or not winch.is_open() { return }
+
+  // Smells that the gate had shut in now spread through it.
+  for cell in winch.gate { @floor.clear(cell) }
+  for edit smell in @smells { smell.scent = Scent(@floor, smell.place) }
+  events.push(:gate_opened(winch.gate))
 }
 
 fn Game.try_locks(edit self, edit events: List<Event>) {

@@ -13,6 +13,17 @@ pub fn ride(game: Game) -> Helm {
   Helm { turn: Helm.toward(game.pose(), line).turn }
 }
 
+// Lies crosswise to the gap that the plate is in, until the gate is up.
+pub fn open_gate(edit game: Game) {
+  plate = game.winch?.plate else panic("this dungeon has no gate")
+  steer(edit game, it => ride(it), it => it.heart().distance_to(plate) < 190.0)
+  steer(
+    edit game,
+    it => Helm { turn: Helm.toward(it.pose(), Vector { y: 1.0 }).turn },
+    it => it.winch?.is_open() == true,
+  )
+}
+
 // Pokes the slime from behind, to drive it along a scent.
 pub fn herd(game: Game, way: Scent) -> Helm {
   backward = way.bearing(game.floor, game.heart()) * -1.0

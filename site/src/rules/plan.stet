@@ -2,10 +2,12 @@
 //
 //     #  wall       S  the slime         m c h k  things to eat
 //     .  floor      O  a drain           1 2 3    locks, which are set in walls
+//     =  a gate     _  its plate
 import ./floor { Cell, Floor, around, tile }
 import ./key { Teeth }
 import ./lock { Lock }
 import ./vector { Vector }
+import ./winch { Winch }
 
 // Anything that the slime can smell. It takes `bites` ticks to eat.
 pub table Lure | mark: u8 | label: Str | potency: Size | bites: Int {
@@ -21,7 +23,8 @@ pub data Plan { name: Text, hint: Text, teeth: Teeth, locks: List<Teeth>, map: L
 
 const lock_marks = "123"
 
-pub fn Plan.floor(self) -> Floor { Floor(@map, solid: "#" + lock_marks) }
+pub fn Plan.floor(self) -> Floor { Floor(@map, solid: "#=" + lock_marks) }
+pub fn Plan.floor_without_gate(self) -> Floor { Floor(@map, solid: "#" + lock_marks) }
 
 pub fn Plan.cells_marked(self, mark: u8) -> List<Cell> {
   var found = List<Cell>()
@@ -55,4 +58,9 @@ pub fn Plan.placed_locks(self) -> List<Lock> {
     inward = Vector { x: F64(-right), y: F64(-down) }
     Lock { mouth: cell.center() - inward * (tile / 2.0), inward, teeth: @locks[i] }
   })
+}
+
+pub fn Plan.winch(self) -> Winch? {
+  plate = try @cells_marked('_').first()
+  Winch(plate.center(), @cells_marked('='))
 }

@@ -1,0 +1,65 @@
+// The machinery on the dungeon's floor.
+import browser
+import math { pi, tau }
+import ../rules/floor { Cell, tile }
+import ../rules/winch { Winch }
+import ./ink { Pen, at }
+
+const iron = "#9aa3b8"
+
+pub fn draw_winch(pen: Pen, winch: Winch) {
+  lamp = if winch.is_open() { "150 255 140" } else { "255 170 70" }
+  draw_chain(pen, winch, lamp)
+  for cell in winch.gate { draw_bars(pen, cell, winch.lift()) }
+
+  (x, y) = (winch.plate.x, winch.plate.y)
+  ink.glow(pen, winch.plate, 70.0, lamp, if winch.is_pressed { 0.5 } else { 0.2 })
+  ink.slab(pen, x - 21.0, y - 21.0, 42.0, 42.0, 6.0, "#0d0c16")
+  ink.slab(
+    pen,
+    x - 18.0,
+    y - 18.0,
+    36.0,
+    36.0,
+    5.0,
+    if winch.is_pressed { "#4a4658" } else { "#6d6884" },
+  )
+  ink.ring(pen, winch.plate, 11.0, 4.0, "rgb({lamp})")
+}
+
+// A dial over the slime, which fills as the gate rises.
+pub fn draw_progress(pen: Pen, winch: Winch) {
+  if winch.is_open() or winch.lift() == 0.0 { return }
+  center = winch.plate - at(0.0, tile)
+  ink.disc(pen, center, 19.0, "#191222")
+  pen.begin_path()
+  pen.arc(center.x, center.y, 12, -pi / 2.0, tau * winch.lift() - pi / 2.0)
+  ink.stroke(pen, 6.0, "#ffaa46")
+}
+
+// The chain runs under the floor from the plate to the gate, and creeps along as the gate rises.
+fn draw_chain(pen: Pen, winch: Winch, lamp: Str) {
+  gate = winch.gate.get(winch.gate.size / 2)?.center() else return
+  pen.save()
+  pen.set_line_dash([7.0, 8.0])
+  pen.line_dash_offset = winch.lift() * -300.0
+  ink.line(pen, [winch.plate, at(gate.x, winch.plate.y), gate], 4.0, "rgb({lamp} / 0.28)")
+  pen.restore()
+}
+
+// The bars draw back into a beam along the top of the tile.
+fn draw_bars(pen: Pen, cell: Cell, lift: F64) {
+  corner = cell.corner()
+  length = (tile - 8.0) * (1.0 - lift)
+  ink.slab(pen, corner.x, corner.y, tile, length + 6.0, 0.0, "rgb(5 3 12 / 0.6)")
+  if lift == 1.0 { return }
+  for offset in [8.0, 24.0, 40.0] {
+    top = corner + at(offset, 2.0)
+    end = top + at(0.0, length)
+    ink.line(pen, [top, end], 5.0, iron)
+    ink.polygon(pen, [end - at(5.0, 2.0), end + at(5.0, -2.0), end + at(0.0, 7.0)], iron)
+  }
+
+  ink.slab(pen, corner.x, corner.y + length * 0.6, tile, 4.0, 0.0, "#69718a")
+  ink.slab(pen, corner.x, corner.y - 1.0, tile, 6.0, 0.0, "#69718a")
+}
