@@ -1,8 +1,11 @@
-// The machinery on the dungeon's floor.
+// The machinery and the treasure on the dungeon's floor.
 import browser
 import math { pi, tau }
 import ../rules/floor { Cell, tile }
+import ../rules/plan { Anvil }
+import ../rules/vector { Vector }
 import ../rules/winch { Winch }
+import ./brass
 import ./ink { Pen, at }
 
 const iron = "#9aa3b8"
@@ -62,4 +65,47 @@ fn draw_bars(pen: Pen, cell: Cell, lift: F64) {
 
   ink.slab(pen, corner.x, corner.y + length * 0.6, tile, 4.0, 0.0, "#69718a")
   ink.slab(pen, corner.x, corner.y - 1.0, tile, 6.0, 0.0, "#69718a")
+}
+
+// Its face shows a key's four teeth, with the one that it cuts in color.
+pub fn draw_anvil(pen: Pen, anvil: Anvil) {
+  ink.glow(pen, anvil.place, 62.0, "150 170 255", 0.22)
+  ink.placed(pen, anvil.place, 0.0, 1.0, () => {
+    foot = [
+      at(-9.0, 8.0), at(13.0, 8.0), at(9.0, 15.0), at(19.0, 24.0), at(-15.0, 24.0), at(-5.0, 15.0),
+    ]
+    ink.polygon(pen, foot, "#69718a")
+    ink.polygon(pen, [at(-38.0, -16.0), at(-20.0, -17.0), at(-20.0, 3.0)], iron)
+    ink.slab(pen, -24.0, -18.0, 52.0, 29.0, 4.0, iron)
+    ink.slab(pen, -21.0, -15.0, 46.0, 23.0, 2.5, "#191222")
+    for position in 0..4 {
+      x = brass.tooth_x(position) - 16.0
+      if position == anvil.cut.position {
+        tooth = anvil.cut.tooth
+        ink.slab(
+          pen,
+          x,
+          -10.0,
+          brass.tooth_width,
+          brass.tooth_length(tooth) + 1.0,
+          1.5,
+          brass.enamel(tooth),
+        )
+      } else {
+        ink.disc(pen, at(x + brass.tooth_width / 2.0, -4.0), 1.6, "#69718a")
+      }
+    }
+
+    ink.line(pen, [at(-18.0, -11.0), at(22.0, -11.0)], 3.5, "#eeb23f")
+  })
+}
+
+pub fn draw_gem(pen: Pen, place: Vector, seconds: F64) {
+  ink.glow(pen, place, 60.0, "110 200 255", 0.38 + 0.12 * (seconds * 3.0).sin())
+  ink.placed(pen, place + at(0.0, 2.0 * (seconds * 2.0).sin()), 0.0, 1.0, () => {
+    (left, right, point) = (at(-15.0, -4.0), at(15.0, -4.0), at(0.0, 15.0))
+    ink.polygon(pen, [left, at(-8.0, -13.0), at(8.0, -13.0), right], "#c9f1ff")
+    ink.polygon(pen, [left, right, point], "#3fa4f5")
+    ink.polygon(pen, [at(-6.0, -4.0), at(0.0, -13.0), at(6.0, -4.0), point], "#86d6ff")
+  })
 }

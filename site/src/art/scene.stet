@@ -71,6 +71,8 @@ fn Scene.splash(edit self, event: Event) {
     :ate(place) => @sparks.burst(place, 14, 2.2, "255 230 160")
     :jammed(gap) => @sparks.burst(gap.center, 14, 3.0, "180 255 120")
     :gate_opened(gate) => for cell in gate { @sparks.burst(cell.center(), 12, 3.0, "200 200 230") }
+    :recut(anvil) => @sparks.burst(anvil.place, 24, 4.5, "255 190 90")
+    :took_gem(place) => @sparks.burst(place, 24, 3.5, "150 220 255")
     :refused(lock) => @sparks.burst(lock.mouth, 10, 2.6, "255 110 110")
     :unlocked(lock) => @sparks.burst(lock.mouth, 70, 7.0, "255 220 120")
     :drained => {}
@@ -80,6 +82,8 @@ fn Scene.splash(edit self, event: Event) {
 pub fn Scene.draw(self, pen: Pen, game: Game) {
   @draw_smear(pen)
   if game.winch is some(winch) { fixtures.draw_winch(pen, winch) }
+  for anvil in game.anvils { fixtures.draw_anvil(pen, anvil) }
+  if game.gem is some(place) { fixtures.draw_gem(pen, place, @seconds) }
   @draw_smells(pen, game)
   for lock in game.locks { @draw_door(pen, game, lock) }
 

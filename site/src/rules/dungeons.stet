@@ -1,4 +1,5 @@
 // The dungeons, in the order that they're played. plan.stet explains the maps.
+import ./key { Cut }
 import ./plan { Plan }
 
 pub const all: List<Plan> = [
@@ -13,7 +14,7 @@ pub const all: List<Plan> = [
       "#......#####1##########",
       "#.....................#",
       "#..S........c.........#",
-      "#.....................#",
+      "#.......*.............#",
       "#......##########.....#",
       "#......##########..O..#",
       "#################.....#",
@@ -30,7 +31,7 @@ pub const all: List<Plan> = [
       "########.......#########",
       "########...m...#########",
       "########.......#########",
-      "########.......#########",
+      "########.*.....#########",
       "########.......#########",
       "#......................#",
       "#......................#",
@@ -48,7 +49,7 @@ pub const all: List<Plan> = [
     map: [
       "#########################",
       "#......#......#.........#",
-      "#......#......#.........#",
+      "#......#......#.......*.#",
       "#..S.......m............#",
       "#......#......#.........#",
       "#......#......#.........#",
@@ -81,7 +82,7 @@ pub const all: List<Plan> = [
       "#.......................O.#",
       "#.........................#",
       "##########.......##########",
-      "##########.......##########",
+      "##########.*.....##########",
       "##########.......##########",
       "#############3#############",
     ],
@@ -100,12 +101,39 @@ pub const all: List<Plan> = [
       "#........#...............#",
       "##############===#########",
       "#############......#######",
-      "#.....#######......#######",
+      "#.....#######.....*#######",
       "#.....#######......#######",
       "#..O...........h...#######",
       "#..................#######",
       "#..................#######",
       "#########1################",
+    ],
+  },
+  Plan {
+    name: "The Locksmith's Floor",
+    hint: "Each anvil recuts one tooth as you swim over it. Touch the ones that you need, and dodge the rest.",
+    teeth: [:short, :short, :short, :short],
+    locks: [[:tall, :short, :middle, :short]],
+    cuts: [
+      Cut { position: 0, tooth: :tall },
+      Cut { position: 1, tooth: :tall },
+      Cut { position: 2, tooth: :middle },
+      Cut { position: 1, tooth: :short },
+    ],
+    map: [
+      "###########################",
+      "#.................*.......#",
+      "#.......w.................#",
+      "#..S..........x........c..#",
+      "#.........................#",
+      "#.....###############.....#",
+      "#####################.y...#",
+      "#####################.....#",
+      "#...............z.........#",
+      "#.........................#",
+      "#.O.......m..........h....#",
+      "#.........................#",
+      "##########1################",
     ],
   },
   Plan {
@@ -119,7 +147,7 @@ pub const all: List<Plan> = [
       "#......##....O.......O.....#",
       "#..S...##..................#",
       "#......##..................#",
-      "#......##..................#",
+      "#......##................*.#",
       "#......##........##........#",
       "#................##........#",
       "#.........c......##........#",
@@ -127,6 +155,30 @@ pub const all: List<Plan> = [
       "#....O.......O...##....m...#",
       "#................##........#",
       "#######################1####",
+    ],
+  },
+  Plan {
+    name: "The Vault",
+    hint: "A gate, two anvils and a pair of locks stand between you and the last door. Good luck, little key.",
+    teeth: [:tall, :short, :short, :tall],
+    locks: [[:tall, :short, :tall, :short], [:tall, :tall, :short, :middle]],
+    cuts: [Cut { position: 1, tooth: :tall }, Cut { position: 3, tooth: :middle }],
+    map: [
+      "#############1##############",
+      "#......#..........#........#",
+      "#......#.....c....#......O.#",
+      "#..S.............._........#",
+      "#......#...w......#........#",
+      "#......#..........#........#",
+      "#####################===####",
+      "###################........#",
+      "#.................#........#",
+      "#..O..............#........#",
+      "#.................#........#",
+      "#.............x.......k....#",
+      "#.......m.........#......*.#",
+      "#.................#........#",
+      "########2###################",
     ],
   },
 ]

@@ -8,6 +8,11 @@ fn start(name: Str) -> Game {
   Game(all.first_where(plan => plan.name == name) else panic("no dungeon is called {name}"))
 }
 
+test "the slime starts clear of the walls" {
+  game = Game(all[each(0..all.size)])
+  expect game.belly.slime.skin.points.all(point => game.floor.is_open(Cell.at(point)))
+}
+
 test "in every dungeon, a key that only rides along goes down a drain" {
   var game = Game(all[each(0..all.size)])
   pilot.steer(edit game, it => pilot.ride(it), _ => false)
@@ -29,20 +34,61 @@ test "the lock in Mind the Gap can be caught in passing, without a poke" {
   expect game.fate is :unlocked(_) and game.last_poke is none
 }
 
-test "the slime can be tickled to the door" {
-  var game = start(each("The Pantry", "A Ticklish Matter", "Mind the Gap", "Three Doors"))
-  pilot.finish(edit game)
-  expect game.fate is :unlocked(_)
+fn take_gem(edit game: Game) {
+  if game.gem is some(place) { pilot.touch(edit game, place) }
 }
 
-test "the slime can be tickled past the drains" {
-  var game = start("The Sewers")
-  for (column, row) in [(8, 9), (17, 3), (23, 7)] {
-    pilot.herd_to(edit game, Cell { column, row }.center())
+fn pass(edit game: Game, column: Int, row: Int) {
+  pilot.herd_to(edit game, Cell { column, row }.center())
+}
+
+// Plays a dungeon to its end, by way of its gem.
+fn play(name: Str) -> Game {
+  var game = start(name)
+  match name {
+    "The Winch" => pilot.open_gate(edit game)
+    "The Locksmith's Floor" => {
+      pilot.touch(edit game, game.anvils[0].place)
+      take_gem(edit game)
+      pilot.touch(edit game, game.anvils[2].place)
+      pilot.touch(edit game, game.anvils[3].place)
+    }
+    "The Sewers" => {
+      pass(edit game, 8, 9)
+      pass(edit game, 14, 5)
+      pass(edit game, 21, 6)
+    }
+    "The Vault" => {
+      pilot.touch(edit game, game.anvils[0].place)
+      pilot.open_gate(edit game)
+      take_gem(edit game)
+      pilot.touch(edit game, game.anvils[1].place)
+    }
+    else => {}
   }
 
+  take_gem(edit game)
   pilot.finish(edit game)
+  game
+}
+
+test "every dungeon can be won, with its gem" {
+  plan = all[each(0..all.size)]
+  game = play(plan.name)
   expect game.fate is :unlocked(_)
+  expect plan.gem() is not none and game.gem is none
+}
+
+test "no anvil can spoil the key for good: some lock's every tooth can still be had" {
+  plan = all[each(0..all.size)]
+  expect plan.locks.any(wanted => [0, 1, 2, 3].all(position => {
+    cuts = plan.cuts.filter(cut => cut.position == position).map(cut => cut.tooth)
+    if cuts.is_empty() {
+      plan.teeth[position] == wanted[position]
+    } else {
+      cuts.has(wanted[position])
+    }
+  }))
 }
 
 test "a slime that only crawls over the plate leaves the gate shut, and never smells the ham" {

@@ -3,7 +3,7 @@ import ./belly { Belly }
 import ./floor { Cell, Floor, Gap }
 import ./key { Pose, Teeth }
 import ./lock { Lock, Refusal }
-import ./plan { Lure, Plan }
+import ./plan { Anvil, Lure, Plan }
 import ./scent { Scent }
 import ./slime { Slime, crawl_speed, flinch_speed }
 import ./swimming { Helm }
@@ -17,6 +17,9 @@ const bite_range = 30.0
 // The skin is numb for this many ticks after a poke, and always for this far round a keyhole.
 const numb_ticks = 32
 const numb_range = 52.0
+
+// The key has to come this close to an anvil or a gem.
+const touch_range = 16.0
 
 // A lock rattles for this many ticks after it has refused the key.
 pub const rattle_ticks = 60
@@ -32,6 +35,8 @@ pub type Event =
   | ate(place: Vector)
   | jammed(gap: Gap)
   | gate_opened(gate: List<Cell>)
+  | recut(anvil: Anvil)
+  | took_gem(place: Vector)
   | refused(lock: Lock)
   | unlocked(lock: Lock)
   | drained
@@ -42,6 +47,9 @@ pub type Game {
   pub readonly locks: List<Lock>,
   pub readonly smells: List<Smell>,
   pub readonly winch: Winch?,
+  pub readonly anvils: List<Anvil>,
+  // This is none once the key has picked it up.
+  pub readonly gem: Vector?,
   pub readonly belly: Belly,
   pub readonly teeth: Teeth,
   pub readonly fate: Fate = :swallowed,
@@ -72,6 +80,8 @@ pub fn Game.new(plan: Plan) -> Game {
     locks: plan.placed_locks(),
     smells,
     winch: plan.winch(),
+    anvils: plan.anvils(),
+    gem: plan.gem(),
     belly: Belly(plan.start(), 0.0),
     teeth: plan.teeth,
   }
@@ -124,6 +134,7 @@ pub fn Game.advance(edit self, helm: Helm) -> List<Event> {
   if not was_jammed and @jam() is some(gap) { events.push(:jammed(gap)) }
 
   if helm.stroke == :forward { @poke(edit events) }
+  @touch_things(edit events)
   @wind_gate(edit events)
   @try_locks(edit events)
   if @fate is :swallowed { @feed(edit events) }
@@ -139,6 +150,24 @@ fn Game.poke(edit self, edit events: List<Event>) {
   @last_poke = Poke { ticks_ago: 0, spot, away: (@heart() - spot).unit() }
   @belly.rebound(spot)
   events.push(:poked(spot))
+}
+
+// It's the key that has to touch an anvil or a gem. The slime just slides over them.
+fn Game.touch_things(edit self, edit events: List<Event>) {
+  require @fate is :swallowed
+
+  pose = @pose()
+  for anvil in @anvils {
+    if pose.touches(anvil.place, touch_range) and @teeth[anvil.cut.position] != anvil.cut.tooth {
+      @teeth[anvil.cut.position] = anvil.cut.tooth
+      events.push(:recut(anvil))
+    }
+  }
+
+  if @gem is some(place) and pose.touches(place, touch_range) {
+    events.push(:took_gem(place))
+    @gem = none
+  }
 }
 
 fn Game.wind_gate(edit self, edit events: List<Event>) {

@@ -84,6 +84,22 @@ test "backing into the skin isn't a poke" {
   expect run(edit game, Helm { stroke: :backward }, 300).is_empty()
 }
 
+test "an anvil recuts one tooth when the key touches it, and not when only the slime does" {
+  map: List<Text> = [".......", "...w...", ".......", "...S...", ".......", "...*...", "......."]
+  cuts: List<key.Cut> = [key.Cut { position: 2, tooth: :short }]
+  var game = Game(Plan { name: "Test", hint: "", teeth: [:tall; 4], locks: [], cuts, map })
+  expect run(edit game, Helm {}, 30).is_empty()
+
+  expect swim(edit game, north) == [:recut(game.anvils[0])]
+  expect game.teeth == [:tall, :tall, :short, :tall] and game.gem is not none
+}
+
+test "the gem is picked up once" {
+  var game = hall("#.........S.*.......#")
+  expect swim(edit game, Vector { x: 1.0 }) == [:took_gem(Vector { x: 600.0, y: 216.0 })]
+  expect run(edit game, Helm {}, 30).is_empty() and game.gem is none
+}
+
 // The slime has nothing to smell, so it stays under the lock.
 fn at_lock(lock_teeth: Teeth) -> Game {
   map: List<Text> = ["####1####", "#.......#", "#...S...#", "#.......#", "#.......#", "#########"]

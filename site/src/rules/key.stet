@@ -13,6 +13,9 @@ pub type Tooth = short | middle | tall
 // A pattern of teeth, read from the bow to the tip.
 pub type Teeth = [Tooth; 4]
 
+// What an anvil does: it makes one tooth of a pattern a given height.
+pub data Cut { position: Int, tooth: Tooth } where 0 <= position < 4
+
 pub data Pose { center: Vector, angle: F64 }
 
 pub fn Pose.facing(self) -> Vector { Vector.toward(@angle) }
@@ -27,4 +30,9 @@ pub fn Pose.bow(self) -> Vector { @along(-half_length) }
 pub fn Pose.beads(self) -> List<Vector> {
   facing = @facing()
   List.filled_by(9, i => @center + facing * (half_spine * F64(i - 4) / 4.0))
+}
+
+// Whether the key overlaps a disc.
+pub fn Pose.touches(self, place: Vector, radius: F64) -> Bool {
+  place.distance_to_segment(@along(-half_spine), @along(half_spine)) < girth + radius
 }

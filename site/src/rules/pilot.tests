@@ -26,6 +26,7 @@ pub fn open_gate(edit game: Game) {
 
 // Pokes the slime from behind, to drive it along a scent.
 pub fn herd(game: Game, way: Scent) -> Helm {
+  if game.jam() is not none { return ride(game) }
   backward = way.bearing(game.floor, game.heart()) * -1.0
   aim_at(game, game.heart() + backward * 105.0)
 }
@@ -37,15 +38,15 @@ pub fn aim_at(game: Game, place: Vector) -> Helm {
 // Gets in front of a keyhole, and then swims at it.
 pub fn dock(game: Game, lock: Lock) -> Helm {
   offset = game.pose().center - lock.mouth
-  is_in_front = offset.cross(lock.inward).abs() < -offset.dot(lock.inward) * 0.5
-  aim_at(game, if is_in_front { lock.mouth } else { lock.mouth - lock.inward * 75.0 })
+  is_in_front = offset.cross(lock.inward).abs() < -offset.dot(lock.inward) * 0.6
+  aim_at(game, if is_in_front { lock.mouth } else { lock.mouth - lock.inward * 90.0 })
 }
 
-// Steers until `is_done`, or until the game or two minutes are over.
+// The pilot gives up after two minutes.
+fn is_on(game: Game) -> Bool { game.fate is :swallowed and game.seconds() < 120.0 }
+
 pub fn steer(edit game: Game, helm: fn(Game) -> Helm, is_done: fn(Game) -> Bool) {
-  while game.fate is :swallowed and game.seconds() < 120.0 and not is_done(game) {
-    _ = game.advance(helm(game))
-  }
+  while is_on(game) and not is_done(game) { _ = game.advance(helm(game)) }
 }
 
 pub fn herd_to(edit game: Game, place: Vector, within: F64 = 70.0) {
@@ -53,12 +54,24 @@ pub fn herd_to(edit game: Game, place: Vector, within: F64 = 70.0) {
   steer(edit game, it => herd(it, way), it => it.heart().distance_to(place) < within)
 }
 
+// Drives the slime over something, and swims to it.
+pub fn touch(edit game: Game, place: Vector) {
+  while is_on(game) and not game.pose().touches(place, 15.0) {
+    herd_to(edit game, place, within: 90.0)
+    steer(
+      edit game,
+      it => aim_at(it, place),
+      it => it.pose().touches(place, 15.0) or it.heart().distance_to(place) > 130.0,
+    )
+  }
+}
+
 // Drives the slime to the lock that fits, and comes round again after each miss.
 pub fn finish(edit game: Game) {
   lock = game.locks.first_where(it => it.teeth == game.teeth) else panic("no lock fits the key")
   porch = lock.mouth - lock.inward * 40.0
-  while game.fate is :swallowed and game.seconds() < 120.0 {
-    herd_to(edit game, porch, within: 85.0)
+  while is_on(game) {
+    herd_to(edit game, porch, within: 55.0)
     steer(edit game, it => dock(it, lock), it => it.heart().distance_to(porch) > 110.0)
   }
 }

@@ -2,9 +2,10 @@
 //
 //     #  wall       S  the slime         m c h k  things to eat
 //     .  floor      O  a drain           1 2 3    locks, which are set in walls
-//     =  a gate     _  its plate
+//     =  a gate     _  its plate        w x y z  anvils
+//     *  the gem
 import ./floor { Cell, Floor, around, tile }
-import ./key { Teeth }
+import ./key { Cut, Teeth }
 import ./lock { Lock }
 import ./vector { Vector }
 import ./winch { Winch }
@@ -18,10 +19,20 @@ pub table Lure | mark: u8 | label: Str | potency: Size | bites: Int {
   cake         | 'k'      | "cake"     | 1500          | 300
 }
 
-// The first of `locks` is the pattern of the lock that's marked 1, and so on.
-pub data Plan { name: Text, hint: Text, teeth: Teeth, locks: List<Teeth>, map: List<Text> }
+pub data Anvil { place: Vector, cut: Cut }
+
+pub data Plan {
+  name: Text,
+  hint: Text,
+  teeth: Teeth,
+  // The locks and the anvils' cuts are in the order of their marks.
+  locks: List<Teeth>,
+  cuts: List<Cut> = [],
+  map: List<Text>,
+}
 
 const lock_marks = "123"
+const anvil_marks = "wxyz"
 
 pub fn Plan.floor(self) -> Floor { Floor(@map, solid: "#=" + lock_marks) }
 pub fn Plan.floor_without_gate(self) -> Floor { Floor(@map, solid: "#" + lock_marks) }
@@ -64,3 +75,12 @@ pub fn Plan.winch(self) -> Winch? {
   plate = try @cells_marked('_').first()
   Winch(plate.center(), @cells_marked('='))
 }
+
+pub fn Plan.anvils(self) -> List<Anvil> {
+  List.filled_by(@cuts.size, i => Anvil {
+    place: @only_cell(anvil_marks[i]).center(),
+    cut: @cuts[i],
+  })
+}
+
+pub fn Plan.gem(self) -> Vector? { @cells_marked('*').first()?.center() }
