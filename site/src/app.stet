@@ -1,16 +1,63 @@
 // The Key Inside the Slime: a game in which you're a key that a slime has swallowed.
+import widgets/shortcuts { Command }
+import ./cards { PauseCard, ResultCard }
 import ./controls
+import ./heading { Heading }
+import ./narration
+import ./session
 import ./stage { Stage }
 
+type Shortcut = restart | pause
+
+const commands = [
+  Command { id: Shortcut.restart, label: "Restart", keys: "r" },
+  Command { id: Shortcut.pause, label: "Pause", keys: "p" },
+  Command { id: Shortcut.pause, label: "Pause", keys: "escape" },
+]
+
+var listener = shortcuts.Listener()
+
 fn press(event: KeyEvent) {
+  control = controls.control_for(event.code) else return run_shortcut(event)
   if event.ctrl or event.meta or event.alt { return }
-  control = controls.control_for(event.code) else return
   event.prevent_default()
-  controls.hold(event.code, control)
+
+  // A key that's still down from the last attempt doesn't start the next.
+  if not event.repeat or session.phase == :playing { session.take_hold(event.code, control) }
+}
+
+fn run_shortcut(event: KeyEvent) {
+  shortcut = @listener.press(event, commands) else return
+  if event.repeat { return }
+  match shortcut {
+    :restart => session.restart()
+    :pause => if session.phase == :paused { session.play() } else { session.pause() }
+  }
 }
 
 view Page() {
-  <main on.keydown={press(event)} on.keyup={controls.release(event.code)}>
-    <Stage/>
+  <main tabindex="-1" on.keydown={press(event)} on.keyup={controls.release(event.code)}>
+    <Dungeon/>
   </main>
+}
+
+view Dungeon() {
+  <div class="dungeon">
+    <Heading/>
+    <div class="stage">
+      <Stage key={session.dungeon}/>
+      <div class="advice" role="status">
+        if narration.advice(session.game) is some(advice) { <p>{advice}</p> }
+      </div>
+      if session.phase == :ready {
+        <div class="prompt">
+          <button class="primary" autofocus on.click={session.play()}>"Wake the slime"</button>
+          <small class="wide-only">"or press any arrow key"</small>
+        </div>
+      }
+    </div>
+    <p class="hint">{session.plan.hint}</p>
+  </div>
+  if session.phase == :paused { <PauseCard on.key={run_shortcut(value)}/> }
+  if session.phase == :over { <ResultCard on.key={run_shortcut(value)}/> }
 }

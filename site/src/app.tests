@@ -1,24 +1,119 @@
-import test_tabs { css, open_tab, wait }
+import test_tabs { BrowserTab, css, open_blank_tab, role, wait }
 
 with test_tabs
 
-test "the slime is drawn in green, and crawls" {
-  tab = open_tab("/")
-  tab.resize(1184, 560)
-  wait(100ms)
-  expect tab.color_at(css("canvas"), 208.0, 310.0).g > 110
-  wait(4s)
-  expect tab.color_at(css("canvas"), 208.0, 310.0).g < 80
+const canvas = css("canvas")
+
+// At this size the first dungeon is drawn at a scale of 1.
+fn first_dungeon() -> BrowserTab {
+  tab = open_blank_tab()
+  tab.resize(1184, 720)
+  tab.set_frame_rate(10)
+  tab.set_reduced_motion(true)
+  tab.visit("/")
+  wait(200ms)
+  tab
 }
 
-// At this size the first dungeon is drawn at a scale of 1, and is 40 pixels in from the corner.
-test "the sign by the door shows the lock's teeth: tall, short, middle and tall" {
-  tab = open_tab("/")
-  tab.resize(1184, 560)
-  wait(100ms)
-  colors = [0.0, 1.0, 2.0, 3.0].map(i => tab.color_at(css("canvas"), 785.0 + 9.5 * i, 159.0))
+// The color at a point in the first dungeon, which is 1104 by 480.
+fn color_in_pantry(tab: BrowserTab, x: F64, y: F64) -> (Int, Int, Int) {
+  top = (tab.bounding_box(canvas).height - 480.0) / 2.0
+  color = tab.color_at(canvas, x + 40.0, y + top)
+  (color.r, color.g, color.b)
+}
+
+fn hold(tab: BrowserTab, key: Str, time: Duration) {
+  tab.key_down(key)
+  wait(time)
+  tab.key_up(key)
+}
+
+fn clock(tab: BrowserTab) -> Text { tab.texts(css(".clock")).join("") }
+fn picture(tab: BrowserTab) -> Text { tab.name_of(canvas) }
+
+// Waits for the slime to reach the cheese, turns to face the lock, and paddles in.
+fn win_the_pantry(tab: BrowserTab) {
+  tab.click("Wake the slime")
+  wait(8200ms)
+  hold(tab, "left", 500ms)
+  hold(tab, "up", 500ms)
+  wait(3s)
+}
+
+test "the slime sleeps until a control is touched, and then crawls toward the cheese" {
+  tab = first_dungeon()
+  expect clock(tab) == "0.0 s" and color_in_pantry(tab, 168.0, 270.0).1 > 110
+  tab.press("down")
+  wait(4s)
+  expect clock(tab) == "4.0 s" and picture(tab) == "The slime is heading for the cheese"
+  expect color_in_pantry(tab, 168.0, 270.0).1 < 80 and color_in_pantry(tab, 340.0, 270.0).1 > 110
+}
+
+test "the sign by the door and the badge in the bar both show tall, short, middle and tall" {
+  tab = first_dungeon()
   coral = (255, 107, 129)
   blue = (95, 227, 255)
   cream = (255, 244, 214)
-  expect colors.map(it => (it.r, it.g, it.b)) == [coral, blue, cream, coral]
+  colors = [0.0, 1.0, 2.0, 3.0].map(i => color_in_pantry(tab, 745.0 + 9.5 * i, 120.0))
+  expect colors == [coral, blue, cream, coral]
+  expect tab.is_visible(role(:img, "Your teeth: tall, short, middle, tall"))
+}
+
+test "paddling into the front of the slime sends it back" {
+  tab = first_dungeon()
+  hold(tab, "w", 1200ms)
+  expect picture(tab) == "The slime is flinching" and color_in_pantry(tab, 56.0, 216.0).1 > 110
+}
+
+test "docking opens the door, and leads on to the next dungeon" {
+  tab = first_dungeon()
+  win_the_pantry(tab)
+  expect tab.is_visible("Click!") and tab.is_visible("You opened The Pantry in {clock(tab)}.")
+  tab.press("enter")
+  expect tab.texts(css("h1")) == ["2A Ticklish Matter"] and clock(tab) == "0.0 s"
+  expect tab.is_visible("Wake the slime")
+}
+
+test "a key that backs into the lock is told so" {
+  tab = first_dungeon()
+  tab.click("Wake the slime")
+  wait(7700ms)
+  hold(tab, "right", 500ms)
+  hold(tab, "down", 500ms)
+  expect tab.is_visible("That's the wrong end. Go in tip first.")
+}
+
+test "doing nothing ends in a warning, the drain and another try" {
+  tab = first_dungeon()
+  tab.click("Wake the slime")
+  wait(21s)
+  expect tab.is_visible("The drain! Poke the slime away.")
+  wait(7s)
+  expect tab.is_visible("Glug.")
+  tab.click("Try again")
+  expect clock(tab) == "0.0 s" and not tab.is_visible("Glug.")
+}
+
+test "a pause stops the clock, and forgets a key that was let go during it" {
+  tab = first_dungeon()
+  tab.key_down("up")
+  wait(200ms)
+  (pause, resume) = each(("p", "p"), ("escape", "escape"), ("p", "enter"))
+  tab.press(pause)
+  tab.key_up("up")
+  wait(2s)
+  expect tab.is_visible("Paused") and clock(tab) == "0.2 s"
+  tab.press(resume)
+  wait(1s)
+  expect clock(tab) == "1.2 s" and picture(tab) == "The slime is heading for the cheese"
+}
+
+test "R starts over, and a key that's still held doesn't wake the slime" {
+  tab = first_dungeon()
+  tab.key_down("left")
+  wait(1s)
+  tab.press("r")
+  tab.key_repeat("left")
+  wait(1s)
+  expect clock(tab) == "0.0 s" and tab.is_visible("Wake the slime")
 }

@@ -1,18 +1,59 @@
 // The game that's being played, and the clock that drives it.
 import ./art/scene { Scene }
-import ./controls
+import ./controls { Control }
 import ./rules/dungeons
 import ./rules/game { Game }
-import ./rules/urge { ticks_per_second }
+import ./rules/swimming { Helm }
+import ./rules/urge { tick_seconds }
 
-const tick_seconds = 1.0 / F64(ticks_per_second)
+// How long the last animation has to itself, before the result is shown.
+const finale_seconds = 2.0
 
-pub var plan = dungeons.all[0]
-pub var game = Game(@plan)
+pub type Phase = ready | playing | paused | over
+
+// Which dungeon this is, counting from 0.
+pub var dungeon = 0
+pub var phase = Phase.ready
+pub live plan = dungeons.all[@dungeon]
+pub var game = Game(dungeons.all[0])
 pub var scene = Scene(@game)
 
 // Time that has passed, and is too short for a tick.
 var spare_seconds = 0.0
+
+pub fn enter(number: Int) {
+  @dungeon = number
+  @game = Game(dungeons.all[number])
+  @scene = Scene(@game)
+  @phase = :ready
+  controls.release_all()
+}
+
+pub fn restart() { enter(@dungeon) }
+
+// Starts the slime, or carries on after a pause.
+pub fn play() {
+  if @phase is :ready | :paused { @phase = :playing }
+}
+
+// A control that's let go during a pause may never be reported, so this lets go of them all.
+pub fn pause() {
+  if @phase == :playing and @game.fate is :swallowed { @phase = :paused }
+  controls.release_all()
+}
+
+task pause_when_left {
+  loop {
+    await Window.wait_for(["blur"])
+    pause()
+  }
+}
+
+// The first touch of a control wakes the slime.
+pub fn take_hold(holder: Str, control: Control) {
+  if @phase == :ready { play() }
+  controls.hold(holder, control)
+}
 
 pub fn pass_time(seconds: F64) {
   @spare_seconds += seconds
@@ -20,8 +61,17 @@ pub fn pass_time(seconds: F64) {
   // Rounding to the nearest tick keeps a screen of 60 frames a second at one tick to a frame.
   while @spare_seconds > tick_seconds / 2.0 {
     @spare_seconds -= tick_seconds
-    helm = controls.helm()
-    events = @game.advance(helm)
-    @scene.advance(@game, helm, events)
+    match @phase {
+      :ready | :over => @scene.advance(@game, Helm {}, [])
+      :playing => tick()
+      :paused => {}
+    }
   }
+}
+
+fn tick() {
+  helm = controls.helm()
+  events = @game.advance(helm)
+  @scene.advance(@game, helm, events)
+  if @scene.seconds_since_end >= finale_seconds { @phase = :over }
 }

@@ -3,6 +3,7 @@ import browser
 import ./art/camera { Camera }
 import ./art/ink { Pen }
 import ./art/stonework
+import ./narration
 import ./rules/vector { Vector }
 import ./session
 
@@ -10,24 +11,47 @@ import ./session
 const longest_frame_ms = 100.0
 
 pub view Stage() {
-  <canvas role="img" aria-label="The dungeon" on.mount={await animate(element)}></canvas>
+  <canvas
+    role="img"
+    aria-label={narration.description(session.game)}
+    on.mount={await animate(element)}
+  ></canvas>
 }
 
 fn animate(canvas: HTMLCanvasElement) {
   pen = canvas.get_context("2d") else return
   stones = stonework.paint(session.plan.floor_without_gate())
+  var last_camera: Camera? = none
   var last_frame = await Window.next_frame()
   loop {
     now = await Window.next_frame()
-    session.pass_time(min(now - last_frame, longest_frame_ms) / 1000.0)
+    seconds = min(now - last_frame, longest_frame_ms) / 1000.0
     last_frame = now
+    session.pass_time(seconds)
 
     screen = Vector { x: F64(canvas.client_width), y: F64(canvas.client_height) }
-    camera = Camera.on(session.game.heart(), session.game.floor.size(), screen, 1.0)
+    goal = shot(screen)
+    var camera = last_camera else goal
+    camera.glide(goal, seconds)
+    last_camera = camera
+
     begin_frame(canvas, pen, camera, screen)
     if stones is some(picture) { stonework.show(pen, picture) }
     session.scene.draw(pen, session.game)
   }
+}
+
+// The camera shows the whole dungeon at first, and closes in as the slime nears a lock.
+fn shot(screen: Vector) -> Camera {
+  (heart, world) = (session.game.heart(), session.game.floor.size())
+  if session.phase == :ready { return Camera.whole(world, screen) }
+  to_lock = session.game.locks.map(lock => lock.mouth.distance_to(heart)).min() else 1000.0
+  closeness = if prefers_stillness() { 0.0 } else { 1.0 - ink.ease(to_lock, 120.0, 240.0) }
+  Camera.on(heart, world, screen, 1.0 + 0.3 * closeness)
+}
+
+fn prefers_stillness() -> Bool {
+  window.match_media("(prefers-reduced-motion: reduce)").matches
 }
 
 // Fits the canvas to the screen's pixels, wipes it, and sets the pen to the world's coordinates.

@@ -6,7 +6,7 @@ import ../rules/game { Event, Game, rattle_ticks }
 import ../rules/lock { Lock }
 import ../rules/slime { Slime, crawl_speed }
 import ../rules/swimming { Helm }
-import ../rules/urge { ticks_per_second }
+import ../rules/urge { tick_seconds }
 import ../rules/vector { Vector }
 import ./brass
 import ./doors
@@ -19,7 +19,6 @@ import ./motes { Motes }
 import ./sparks { Sparks }
 import ./wisps
 
-const tick_seconds = 1.0 / F64(ticks_per_second)
 const smear_length = 26
 
 pub type Scene {
@@ -92,8 +91,8 @@ pub fn Scene.draw(self, pen: Pen, game: Game) {
       @draw_slime(pen, game)
       for lock in game.locks { doors.draw_guide(pen, lock, game.pose(), @seconds) }
       draw_key(pen, game)
-      if game.urge() is :follow(index) {
-        face.draw_thought(pen, @slime.heart, game.smells[index].lure, @seconds)
+      if game.craving() is some(smell) {
+        face.draw_thought(pen, @slime.heart, smell.lure, @seconds)
       }
     }
     :unlocked(lock) => {
@@ -114,8 +113,8 @@ fn Scene.draw_smear(self, pen: Pen) {
 }
 
 fn Scene.draw_smells(self, pen: Pen, game: Game) {
-  if game.fate is :swallowed and game.urge() is :follow(index) {
-    wisps.draw_trail(pen, game, game.smells[index], @seconds)
+  if game.fate is :swallowed and game.craving() is some(smell) {
+    wisps.draw_trail(pen, game, smell, @seconds)
   }
 
   for smell in game.smells {

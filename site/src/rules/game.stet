@@ -103,6 +103,12 @@ pub fn Game.urge(self) -> Urge {
   urge.choose(@strengths(), @last_poke)
 }
 
+// The smell that the slime is following.
+pub fn Game.craving(self) -> read Smell? {
+  :follow(index) = @urge() else return none
+  @smells[index]
+}
+
 // The velocity that the slime is trying for.
 fn Game.wanted_velocity(self) -> Vector {
   match @urge() {

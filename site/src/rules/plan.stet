@@ -14,7 +14,7 @@ import ./winch { Winch }
 pub table Lure | mark: u8 | label: Str | potency: Size | bites: Int {
   mushroom     | 'm'      | "mushroom" | 400           | 240
   drain        | 'O'      | "drain"    | 450           | 1
-  cheese       | 'c'      | "cheese"   | 700           | 300
+  cheese       | 'c'      | "cheese"   | 700           | 420
   ham          | 'h'      | "ham"      | 1000          | 300
   cake         | 'k'      | "cake"     | 1500          | 300
 }

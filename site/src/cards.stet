@@ -1,0 +1,59 @@
+// The cards that come up over the dungeon, at a pause or at the end.
+import widgets/dialog
+import ./narration
+import ./rules/dungeons
+import ./session
+
+pub view PauseCard(on.key: KeyEvent) {
+  <dialog.Dialog aria-label="Paused" on.close={session.play()} on.keydown={on.key(event)}>
+    <h2>"Paused"</h2>
+    <Instructions/>
+    <footer>
+      <button on.click={session.restart()}>"Start over"</button>
+      <button class="primary" autofocus on.click={session.play()}>"Carry on"</button>
+    </footer>
+  </dialog.Dialog>
+}
+
+pub view Instructions() {
+  <dl class="instructions">
+    <dt><kbd>"←"</kbd><kbd>"→"</kbd></dt>
+    <dd>"Turn"</dd>
+    <dt><kbd>"↑"</kbd><kbd>"↓"</kbd></dt>
+    <dd>"Paddle forward and back"</dd>
+    <dt>"Poke"</dt>
+    <dd>"Paddle into the skin, and it flinches away"</dd>
+  </dl>
+}
+
+pub view ResultCard(on.key: KeyEvent) {
+  <dialog.AlertDialog aria-label="Result" on.close={session.restart()} on.keydown={on.key(event)}>
+    if session.game.fate is :unlocked(_) { <Victory/> } else { <Defeat/> }
+  </dialog.AlertDialog>
+}
+
+view Victory() {
+  is_last = session.dungeon == dungeons.all.size - 1
+
+  <h2>
+    if is_last { "Free at last!" } else { "Click!" }
+  </h2>
+  <p>"You opened {session.plan.name} in {narration.clock(session.game.ticks)}."</p>
+  <footer>
+    <button on.click={session.restart()}>"Play again"</button>
+    if not is_last {
+      <button class="primary" autofocus on.click={session.enter(session.dungeon + 1)}>
+        "Next dungeon"
+      </button>
+    }
+  </footer>
+}
+
+view Defeat() {
+  <h2>"Glug."</h2>
+  <p>"The slime went down the drain, and took you with it."</p>
+  <p class="muted">"To turn it back, poke the side that's nearest the drain."</p>
+  <footer>
+    <button class="primary" autofocus on.click={session.restart()}>"Try again"</button>
+  </footer>
+}
