@@ -84,6 +84,23 @@ dialog::backdrop { background: rgb(5 3 12 / 0.5); backdrop-filter: none; }
 dialog h2 { color: var(--brass); font: 700 2.2rem var(--font-heading); }
 dialog footer { display: flex; flex-wrap: wrap; justify-content: end; gap: 0.5rem; }
 
+.awards { display: grid; grid-template-columns: repeat(3, 1fr); gap: 0.5rem; padding: 0; list-style: none; }
+
+.awards li {
+  display: grid;
+  justify-items: center;
+  gap: 0.2rem;
+  margin: 0;
+  padding: 0.8rem 0.3rem;
+  border: 1px dashed var(--mortar);
+  border-radius: var(--radius);
+  color: var(--muted-foreground);
+  text-align: center;
+}
+
+.awards svg { width: 2rem; height: 2rem; }
+.awards .earned { border: 1px solid var(--brass); background: rgb(243 192 90 / 0.1); color: var(--brass); }
+
 .instructions { display: grid; grid-template-columns: auto 1fr; align-items: center; gap: 0.45rem 0.9rem; margin: 0; }
 .instructions dt { display: flex; gap: 0.25rem; margin: 0; color: var(--slime); font-weight: 600; }
 .instructions dd { margin: 0; }

@@ -68,7 +68,8 @@ test "paddling into the front of the slime sends it back" {
 test "docking opens the door, and leads on to the next dungeon" {
   tab = first_dungeon()
   win_the_pantry(tab)
-  expect tab.is_visible("Click!") and tab.is_visible("You opened The Pantry in {clock(tab)}.")
+  expect tab.is_visible("Click!") and tab.is_visible("You opened The Pantry in 8.9 s.")
+  expect tab.texts(css(".awards .earned span")) == ["Open the door", "Under 9 s"]
   tab.press("enter")
   expect tab.texts(css("h1")) == ["2A Ticklish Matter"] and clock(tab) == "0.0 s"
   expect tab.is_visible("Wake the slime")
@@ -116,4 +117,12 @@ test "R starts over, and a key that's still held doesn't wake the slime" {
   tab.key_repeat("left")
   wait(1s)
   expect clock(tab) == "0.0 s" and tab.is_visible("Wake the slime")
+}
+
+test "a win is saved, and doesn't spoil a better one from before" {
+  tab = first_dungeon()
+  tab.store(:local, "records", `{"by_name":{"The Pantry":{"ticks":450,"has_gem":true}}}`)
+  win_the_pantry(tab)
+  expect tab.is_visible("Your best is 7.5 s.")
+  expect tab.texts(css(".awards small")) == ["Done", "Done before", "Done"]
 }

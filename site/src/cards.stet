@@ -1,7 +1,10 @@
 // The cards that come up over the dungeon, at a pause or at the end.
 import widgets/dialog
+import ./medals { Awards }
 import ./narration
+import ./progress
 import ./rules/dungeons
+import ./rules/records { Record }
 import ./session
 
 pub view PauseCard(on.key: KeyEvent) {
@@ -28,17 +31,21 @@ pub view Instructions() {
 
 pub view ResultCard(on.key: KeyEvent) {
   <dialog.AlertDialog aria-label="Result" on.close={session.restart()} on.keydown={on.key(event)}>
-    if session.game.fate is :unlocked(_) { <Victory/> } else { <Defeat/> }
+    if session.win is some(win) { <Victory win={win}/> } else { <Defeat/> }
   </dialog.AlertDialog>
 }
 
-view Victory() {
+view Victory(win: Record) {
   is_last = session.dungeon == dungeons.all.size - 1
 
   <h2>
     if is_last { "Free at last!" } else { "Click!" }
   </h2>
-  <p>"You opened {session.plan.name} in {narration.clock(session.game.ticks)}."</p>
+  <p>"You opened {session.plan.name} in {narration.clock(win.ticks)}."</p>
+  if progress.records.by_name.get(session.plan.name) is some(best) and best.ticks < win.ticks {
+    <p>"Your best is {narration.clock(best.ticks)}."</p>
+  }
+  <Awards plan={session.plan} win={win}/>
   <footer>
     <button on.click={session.restart()}>"Play again"</button>
     if not is_last {

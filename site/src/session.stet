@@ -1,8 +1,10 @@
 // The game that's being played, and the clock that drives it.
 import ./art/scene { Scene }
 import ./controls { Control }
+import ./progress
 import ./rules/dungeons
 import ./rules/game { Game }
+import ./rules/records { Record }
 import ./rules/swimming { Helm }
 import ./rules/urge { tick_seconds }
 
@@ -17,6 +19,12 @@ pub var phase = Phase.ready
 pub live plan = dungeons.all[@dungeon]
 pub var game = Game(dungeons.all[0])
 pub var scene = Scene(@game)
+
+pub live win: Record? = if @game.fate is :unlocked(_) {
+  Record { ticks: @game.ticks, has_gem: @game.gem is none }
+} else {
+  none
+}
 
 // Time that has passed, and is too short for a tick.
 var spare_seconds = 0.0
@@ -73,5 +81,11 @@ fn tick() {
   helm = controls.helm()
   events = @game.advance(helm)
   @scene.advance(@game, helm, events)
+
+  // A win is saved at once, in case the player leaves before its card comes up.
+  if events.any(event => event is :unlocked(_)) and @win is some(win) {
+    progress.add_win(@plan.name, win)
+  }
+
   if @scene.seconds_since_end >= finale_seconds { @phase = :over }
 }

@@ -6,6 +6,7 @@ pub const all: List<Plan> = [
   Plan {
     name: "The Pantry",
     hint: "The slime is off to the cheese. While it eats, swim tip first into the keyhole.",
+    par_seconds: 9,
     teeth: [:tall, :short, :middle, :tall],
     locks: [[:tall, :short, :middle, :tall]],
     map: [
@@ -24,6 +25,7 @@ pub const all: List<Plan> = [
   Plan {
     name: "A Ticklish Matter",
     hint: "Paddle your tip into the skin, and the slime flinches the other way. To send it up, poke down.",
+    par_seconds: 20,
     teeth: [:middle, :tall, :short, :middle],
     locks: [[:middle, :tall, :short, :middle]],
     map: [
@@ -44,20 +46,21 @@ pub const all: List<Plan> = [
   Plan {
     name: "Mind the Gap",
     hint: "A key that's crosswise jams in a gap, so turn to slip through. There's no snack at this lock: catch it as you pass.",
+    par_seconds: 40,
     teeth: [:short, :tall, :tall, :short],
     locks: [[:short, :tall, :tall, :short]],
     map: [
       "#########################",
       "#......#......#.........#",
       "#......#......#.......*.#",
-      "#..S.......m............#",
+      "#..S....................#",
       "#......#......#.........#",
       "#......#......#.........#",
       "####################.####",
       "#......##########.......#",
       "#......##########.......#",
-      "#..O....................#",
-      "#...................c...#",
+      "#.......................#",
+      "#..O................c...#",
       "#.......................#",
       "############1############",
     ],
@@ -65,6 +68,7 @@ pub const all: List<Plan> = [
   Plan {
     name: "Three Doors",
     hint: "Only one of these locks has your teeth. The slime has no idea which.",
+    par_seconds: 18,
     teeth: [:tall, :middle, :short, :middle],
     locks: [
       [:tall, :middle, :middle, :short],
@@ -90,6 +94,7 @@ pub const all: List<Plan> = [
   Plan {
     name: "The Winch",
     hint: "The gate rises only while the slime sits on the plate. Hold yourself crosswise, and it will have to.",
+    par_seconds: 35,
     teeth: [:short, :middle, :tall, :middle],
     locks: [[:short, :middle, :tall, :middle]],
     map: [
@@ -112,6 +117,7 @@ pub const all: List<Plan> = [
   Plan {
     name: "The Locksmith's Floor",
     hint: "Each anvil recuts one tooth as you swim over it. Touch the ones that you need, and dodge the rest.",
+    par_seconds: 40,
     teeth: [:short, :short, :short, :short],
     locks: [[:tall, :short, :middle, :short]],
     cuts: [
@@ -139,6 +145,7 @@ pub const all: List<Plan> = [
   Plan {
     name: "The Sewers",
     hint: "Every drain smells like dinner. Tickle the slime between them.",
+    par_seconds: 30,
     teeth: [:middle, :middle, :tall, :short],
     locks: [[:middle, :middle, :tall, :short]],
     map: [
@@ -160,6 +167,7 @@ pub const all: List<Plan> = [
   Plan {
     name: "The Vault",
     hint: "A gate, two anvils and a pair of locks stand between you and the last door. Good luck, little key.",
+    par_seconds: 75,
     teeth: [:tall, :short, :short, :tall],
     locks: [[:tall, :short, :tall, :short], [:tall, :tall, :short, :middle]],
     cuts: [Cut { position: 1, tooth: :tall }, Cut { position: 3, tooth: :middle }],

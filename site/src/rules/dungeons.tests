@@ -26,11 +26,15 @@ test "the first dungeon is won by waiting for the cheese, and swimming up" {
   expect game.fate is :unlocked(_) and game.last_poke is none
 }
 
-test "the lock in Mind the Gap can be caught in passing, without a poke" {
-  var game = start("Mind the Gap")
+fn catch_in_passing(edit game: Game) {
   lock = game.locks[0]
   pilot.steer(edit game, it => pilot.ride(it), it => it.heart().distance_to(lock.mouth) < 120.0)
   pilot.steer(edit game, it => pilot.dock(it, lock), _ => false)
+}
+
+test "the lock in Mind the Gap can be caught in passing, without a poke" {
+  var game = start("Mind the Gap")
+  catch_in_passing(edit game)
   expect game.fate is :unlocked(_) and game.last_poke is none
 }
 
@@ -46,6 +50,11 @@ fn pass(edit game: Game, column: Int, row: Int) {
 fn play(name: Str) -> Game {
   var game = start(name)
   match name {
+    "Mind the Gap" => {
+      take_gem(edit game)
+      pass(edit game, 18, 10)
+      catch_in_passing(edit game)
+    }
     "The Winch" => pilot.open_gate(edit game)
     "The Locksmith's Floor" => {
       pilot.touch(edit game, game.anvils[0].place)
@@ -72,11 +81,12 @@ fn play(name: Str) -> Game {
   game
 }
 
-test "every dungeon can be won, with its gem" {
+test "every dungeon can be won, with its gem and under par" {
   plan = all[each(0..all.size)]
   game = play(plan.name)
   expect game.fate is :unlocked(_)
   expect plan.gem() is not none and game.gem is none
+  expect game.seconds() < F64(plan.par_seconds)
 }
 
 test "no anvil can spoil the key for good: some lock's every tooth can still be had" {

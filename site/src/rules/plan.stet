@@ -24,6 +24,8 @@ pub data Anvil { place: Vector, cut: Cut }
 pub data Plan {
   name: Text,
   hint: Text,
+  // The time to beat for a medal.
+  par_seconds: Int = 60,
   teeth: Teeth,
   // The locks and the anvils' cuts are in the order of their marks.
   locks: List<Teeth>,
