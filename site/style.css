@@ -16,6 +16,63 @@
 body { margin: 0; background: var(--night); }
 main { height: 100dvh; outline: none; }
 
+/* The title screen */
+
+.title { display: grid; grid-template: minmax(0, 1fr) / minmax(0, 1fr) minmax(0, 37rem); height: 100%; }
+
+.menu {
+  display: grid;
+  align-content: safe center;
+  gap: 1.1rem;
+  padding: 1.5rem 2.2rem;
+  overflow-y: auto;
+  border-inline-start: 1px solid var(--mortar);
+  background: var(--stone);
+}
+
+.menu h1, .menu h2, .menu p { margin: 0; }
+.menu h1 { max-width: 8em; font-size: clamp(2.3rem, 8vh, 4rem); line-height: 1; }
+.menu h1 em { font-style: normal; }
+.menu h1 .key { color: var(--brass); }
+.menu h1 .slime { color: var(--slime); text-shadow: 0 0 1.2rem rgb(140 240 100 / 0.45); }
+.menu header { display: flex; align-items: baseline; justify-content: space-between; margin-bottom: -0.5rem; }
+.menu h2 { font: 700 1.25rem var(--font-heading); }
+.menu header p, .pitch { color: #bdb8d6; }
+.pitch { font-size: 1.05rem; }
+
+.start { display: flex; flex-wrap: wrap; align-items: center; gap: 1rem 1.8rem; }
+.start button { min-width: 9rem; min-height: 3.6rem; font-size: 1.3rem; font-weight: 700; }
+
+.dungeons { display: grid; grid-template-columns: 1fr 1fr; gap: 0.45rem; margin: 0; padding: 0; list-style: none; }
+.dungeons li { display: grid; margin: 0; }
+
+.dungeons button {
+  display: grid;
+  grid-template-columns: auto 1fr auto;
+  align-items: center;
+  gap: 0.15rem 0;
+  padding: 0.45rem 0.8rem;
+  border: 1px solid var(--mortar);
+  border-radius: var(--radius);
+  background: var(--night);
+  text-align: start;
+}
+
+.dungeons button:hover { border-color: var(--slime); }
+.dungeons .numeral { grid-row: span 2; font: 700 1.6rem var(--font-heading); }
+.dungeons .name { grid-column: span 2; }
+
+.ribbon { display: flex; gap: 0.3rem; color: #575074; }
+.ribbon .earned { color: var(--brass); }
+
+@media (width < 56rem) and (orientation: portrait) {
+  main:has(.title) { height: auto; }
+  .title { grid-template: 38dvh auto / minmax(0, 1fr); min-height: 100dvh; }
+  .menu { padding: 1.2rem 1rem; border: 0; }
+  .menu h1 { font-size: 2.4rem; }
+  .start button { width: 100%; }
+}
+
 /* A dungeon */
 
 .dungeon { display: grid; grid-template: auto minmax(0, 1fr) auto / minmax(0, 1fr); height: 100%; }

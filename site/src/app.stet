@@ -6,6 +6,7 @@ import ./heading { Heading }
 import ./narration
 import ./session
 import ./stage { Stage }
+import ./title { Title }
 
 type Shortcut = restart | pause
 
@@ -18,6 +19,7 @@ const commands = [
 var listener = shortcuts.Listener()
 
 fn press(event: KeyEvent) {
+  if session.phase == :title { return }
   control = controls.control_for(event.code) else return run_shortcut(event)
   if event.ctrl or event.meta or event.alt { return }
   event.prevent_default()
@@ -37,7 +39,7 @@ fn run_shortcut(event: KeyEvent) {
 
 view Page() {
   <main tabindex="-1" on.keydown={press(event)} on.keyup={controls.release(event.code)}>
-    <Dungeon/>
+    if session.phase == :title { <Title/> } else { <Dungeon/> }
   </main>
 }
 

@@ -5,12 +5,18 @@ with test_tabs
 const canvas = css("canvas")
 
 // At this size the first dungeon is drawn at a scale of 1.
-fn first_dungeon() -> BrowserTab {
+fn title_screen() -> BrowserTab {
   tab = open_blank_tab()
   tab.resize(1184, 720)
   tab.set_frame_rate(10)
   tab.set_reduced_motion(true)
   tab.visit("/")
+  tab
+}
+
+fn first_dungeon() -> BrowserTab {
+  tab = title_screen()
+  tab.click("Play")
   wait(200ms)
   tab
 }
@@ -32,12 +38,11 @@ fn clock(tab: BrowserTab) -> Text { tab.texts(css(".clock")).join("") }
 fn picture(tab: BrowserTab) -> Text { tab.name_of(canvas) }
 
 // Waits for the slime to reach the cheese, turns to face the lock, and paddles in.
-fn win_the_pantry(tab: BrowserTab) {
+fn dock_in_the_pantry(tab: BrowserTab) {
   tab.click("Wake the slime")
   wait(8200ms)
   hold(tab, "left", 500ms)
   hold(tab, "up", 500ms)
-  wait(3s)
 }
 
 test "the slime sleeps until a control is touched, and then crawls toward the cheese" {
@@ -67,7 +72,8 @@ test "paddling into the front of the slime sends it back" {
 
 test "docking opens the door, and leads on to the next dungeon" {
   tab = first_dungeon()
-  win_the_pantry(tab)
+  dock_in_the_pantry(tab)
+  wait(3s)
   expect tab.is_visible("Click!") and tab.is_visible("You opened The Pantry in 8.9 s.")
   expect tab.texts(css(".awards .earned span")) == ["Open the door", "Under 9 s"]
   tab.press("enter")
@@ -122,7 +128,54 @@ test "R starts over, and a key that's still held doesn't wake the slime" {
 test "a win is saved, and doesn't spoil a better one from before" {
   tab = first_dungeon()
   tab.store(:local, "records", `{"by_name":{"The Pantry":{"ticks":450,"has_gem":true}}}`)
-  win_the_pantry(tab)
+  dock_in_the_pantry(tab)
+  wait(3s)
   expect tab.is_visible("Your best is 7.5 s.")
   expect tab.texts(css(".awards small")) == ["Done", "Done before", "Done"]
+}
+
+test "the title screen lists each dungeon's medals and time, and continues from the first that's left" {
+  tab = title_screen()
+  expect tab.is_visible("0 of 24 medals") and tab.count(css(".best")) == 0
+
+  pantry = `"The Pantry":{"ticks":540,"has_gem":true}`
+  doors = `"Three Doors":{"ticks":1079,"has_gem":false}`
+  tab.store(:local, "records", `{"by_name":{` + "{pantry},{doors}" + `}}`)
+  tab.reload()
+  expect tab.is_visible("4 of 24 medals") and tab.texts(css(".best")) == ["9.0 s", "17.9 s"]
+  expect tab.name_of(css("li:nth-child(1) .ribbon")) == "Medals: door, gem"
+  expect tab.name_of(css("li:nth-child(4) .ribbon")) == "Medals: door, speed"
+  expect tab.count(css(".ribbon .earned")) == 4
+
+  tab.click("Continue")
+  expect tab.texts(css("h1")) == ["2A Ticklish Matter"]
+}
+
+test "a win counts even if the player leaves before its card comes up" {
+  tab = first_dungeon()
+  dock_in_the_pantry(tab)
+  tab.click("All dungeons")
+  wait(3s)
+  expect tab.texts(css(".best")) == ["8.9 s"] and not tab.is_visible("Click!")
+}
+
+test "a crosswise key jams the slime in a gap, and turning it lets the slime through" {
+  tab = title_screen()
+  tab.click(css(".dungeons .name", text: "Mind the Gap"))
+  hold(tab, "right", 500ms)
+  wait(8s)
+  expect tab.is_visible("Jammed! Turn to slip through.")
+  hold(tab, "right", 500ms)
+  wait(1s)
+  expect not tab.is_visible("Jammed! Turn to slip through.")
+}
+
+test "an anvil changes the key in the bar, and starting over changes it back" {
+  tab = title_screen()
+  tab.click(css(".dungeons .name", text: "The Locksmith's Floor"))
+  tab.click("Wake the slime")
+  wait(13s)
+  expect tab.name_of(css(".yours svg")) == "Your teeth: short, tall, short, short"
+  tab.click("Restart")
+  expect tab.name_of(css(".yours svg")) == "Your teeth: short, short, short, short"
 }

@@ -12,6 +12,7 @@ pub view PauseCard(on.key: KeyEvent) {
     <h2>"Paused"</h2>
     <Instructions/>
     <footer>
+      <button class="ghost" on.click={session.leave()}>"Dungeons"</button>
       <button on.click={session.restart()}>"Start over"</button>
       <button class="primary" autofocus on.click={session.play()}>"Carry on"</button>
     </footer>
@@ -23,9 +24,9 @@ pub view Instructions() {
     <dt><kbd>"←"</kbd><kbd>"→"</kbd></dt>
     <dd>"Turn"</dd>
     <dt><kbd>"↑"</kbd><kbd>"↓"</kbd></dt>
-    <dd>"Paddle forward and back"</dd>
+    <dd>"Paddle and back up"</dd>
     <dt>"Poke"</dt>
-    <dd>"Paddle into the skin, and it flinches away"</dd>
+    <dd>"Hit the skin, and it flinches away"</dd>
   </dl>
 }
 
@@ -47,6 +48,13 @@ view Victory(win: Record) {
   }
   <Awards plan={session.plan} win={win}/>
   <footer>
+    <button
+      class={if is_last { "primary" } else { "ghost" }}
+      autofocus={is_last}
+      on.click={session.leave()}
+    >
+      "Dungeons"
+    </button>
     <button on.click={session.restart()}>"Play again"</button>
     if not is_last {
       <button class="primary" autofocus on.click={session.enter(session.dungeon + 1)}>
@@ -61,6 +69,7 @@ view Defeat() {
   <p>"The slime went down the drain, and took you with it."</p>
   <p class="muted">"To turn it back, poke the side that's nearest the drain."</p>
   <footer>
+    <button class="ghost" on.click={session.leave()}>"Dungeons"</button>
     <button class="primary" autofocus on.click={session.restart()}>"Try again"</button>
   </footer>
 }

@@ -7,6 +7,14 @@ import ./session
 
 pub view Heading() {
   <header class="bar">
+    <button
+      class="ghost icon"
+      aria-label="All dungeons"
+      title="All dungeons"
+      on.click={session.leave()}
+    >
+      <Icon name={icons.layout_grid}/>
+    </button>
     <h1><span class="numeral">{session.dungeon + 1}</span>{session.plan.name}</h1>
     <div class="yours">
       <span class="wide-only">"You"</span><KeyBadge teeth={session.game.teeth}/>

@@ -41,3 +41,15 @@ pub view Awards(plan: Plan, win: Record) {
     }
   </ul>
 }
+
+// The medals that have been earned in a dungeon so far.
+pub view Ribbon(plan: Plan) {
+  earned = Medal.all.filter(medal => progress.records.has_medal(medal, plan))
+  label = if earned.is_empty() { "none" } else { earned.map(medal => medal.name).join(", ") }
+
+  <span class="ribbon" role="img" aria-label="Medals: {label}">
+    for medal in Medal.all {
+      <Icon name={icon_for(medal)} class.earned={earned.has(medal)}/>
+    }
+  </span>
+}

@@ -3,7 +3,9 @@ import ./art/scene { Scene }
 import ./controls { Control }
 import ./progress
 import ./rules/dungeons
-import ./rules/game { Game }
+import ./rules/game { Event, Game }
+import ./rules/lobby
+import ./rules/plan { Plan }
 import ./rules/records { Record }
 import ./rules/swimming { Helm }
 import ./rules/urge { tick_seconds }
@@ -11,13 +13,13 @@ import ./rules/urge { tick_seconds }
 // How long the last animation has to itself, before the result is shown.
 const finale_seconds = 2.0
 
-pub type Phase = ready | playing | paused | over
+pub type Phase = title | ready | playing | paused | over
 
 // Which dungeon this is, counting from 0.
 pub var dungeon = 0
-pub var phase = Phase.ready
-pub live plan = dungeons.all[@dungeon]
-pub var game = Game(dungeons.all[0])
+pub var phase = Phase.title
+pub live plan = if @phase == :title { lobby.room } else { dungeons.all[@dungeon] }
+pub var game = Game(lobby.room)
 pub var scene = Scene(@game)
 
 pub live win: Record? = if @game.fate is :unlocked(_) {
@@ -29,15 +31,20 @@ pub live win: Record? = if @game.fate is :unlocked(_) {
 // Time that has passed, and is too short for a tick.
 var spare_seconds = 0.0
 
-pub fn enter(number: Int) {
-  @dungeon = number
-  @game = Game(dungeons.all[number])
+fn load(plan: Plan, phase: Phase) {
+  @game = Game(plan)
   @scene = Scene(@game)
-  @phase = :ready
+  @phase = phase
   controls.release_all()
 }
 
+pub fn enter(number: Int) {
+  @dungeon = number
+  load(dungeons.all[number], :ready)
+}
+
 pub fn restart() { enter(@dungeon) }
+pub fn leave() { load(lobby.room, :title) }
 
 // Starts the slime, or carries on after a pause.
 pub fn play() {
@@ -70,6 +77,7 @@ pub fn pass_time(seconds: F64) {
   while @spare_seconds > tick_seconds / 2.0 {
     @spare_seconds -= tick_seconds
     match @phase {
+      :title => _ = advance(lobby.helm(@game))
       :ready | :over => @scene.advance(@game, Helm {}, [])
       :playing => tick()
       :paused => {}
@@ -77,10 +85,14 @@ pub fn pass_time(seconds: F64) {
   }
 }
 
-fn tick() {
-  helm = controls.helm()
+fn advance(helm: Helm) -> List<Event> {
   events = @game.advance(helm)
   @scene.advance(@game, helm, events)
+  events
+}
+
+fn tick() {
+  events = advance(controls.helm())
 
   // A win is saved at once, in case the player leaves before its card comes up.
   if events.any(event => event is :unlocked(_)) and @win is some(win) {

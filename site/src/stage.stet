@@ -44,7 +44,7 @@ fn animate(canvas: HTMLCanvasElement) {
 // The camera shows the whole dungeon at first, and closes in as the slime nears a lock.
 fn shot(screen: Vector) -> Camera {
   (heart, world) = (session.game.heart(), session.game.floor.size())
-  if session.phase == :ready { return Camera.whole(world, screen) }
+  if session.phase is :title | :ready { return Camera.whole(world, screen) }
   to_lock = session.game.locks.map(lock => lock.mouth.distance_to(heart)).min() else 1000.0
   closeness = if prefers_stillness() { 0.0 } else { 1.0 - ink.ease(to_lock, 120.0, 240.0) }
   Camera.on(heart, world, screen, 1.0 + 0.3 * closeness)
