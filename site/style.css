@@ -75,10 +75,11 @@ main { height: 100dvh; outline: none; }
 
 /* A dungeon */
 
-.dungeon { display: grid; grid-template: auto minmax(0, 1fr) auto / minmax(0, 1fr); height: 100%; }
+.dungeon { display: grid; grid-template: auto minmax(0, 1fr) auto auto / minmax(0, 1fr); height: 100%; user-select: none; }
 
 .stage { position: relative; min-height: 0; }
 .stage canvas { position: absolute; inset: 0; width: 100%; height: 100%; }
+.dungeon canvas { cursor: crosshair; touch-action: none; }
 
 .bar {
   display: flex;
@@ -107,18 +108,22 @@ main { height: 100dvh; outline: none; }
 .clock { min-width: 5rem; margin: 0 0.6rem 0 0; font-size: 1.1rem; font-variant-numeric: tabular-nums; text-align: end; }
 
 .hint {
-  margin: 0;
-  padding: 0.7rem 1rem;
+  display: flex;
+  align-items: center;
+  justify-content: center;
+  gap: 1rem;
+  min-height: 3.6rem;
+  padding: 0.5rem 1rem;
   border-top: 1px solid var(--mortar);
   background: var(--stone);
   font-size: 1.05rem;
-  text-align: center;
-  text-wrap: balance;
 }
 
-.advice, .prompt { position: absolute; inset-inline: 1rem; display: grid; justify-items: center; pointer-events: none; }
+.hint p { margin: 0; text-align: center; text-wrap: balance; }
+.hint button { flex: none; }
 
-.advice { top: 0.8rem; }
+.advice { position: absolute; inset: 1rem 1rem auto; display: grid; justify-items: center; pointer-events: none; }
+.advice.low { inset-block: auto 1rem; }
 
 .advice p {
   margin: 0;
@@ -130,9 +135,24 @@ main { height: 100dvh; outline: none; }
   text-align: center;
 }
 
-.prompt { bottom: 0.8rem; gap: 0.4rem; }
-.prompt button { pointer-events: auto; }
-.prompt small { padding: 0.1rem 0.6rem; border-radius: 1rem; background: var(--night); }
+.pads { display: none; }
+
+@media (pointer: coarse) {
+  .pads { display: flex; gap: 0.6rem; padding: 0.2rem 0.8rem 0.9rem; background: var(--stone); }
+  .pads button { width: 4.6rem; height: 4.2rem; padding: 0; border: 1px solid var(--mortar); touch-action: none; }
+  .pads button:nth-child(3) { margin-inline-start: auto; }
+  .pads svg { width: 2rem; height: 2rem; }
+  .pads .held { background: var(--slime); color: var(--night); }
+}
+
+/* On a phone that's held sideways, the pads float over the dungeon. */
+@media (pointer: coarse) and (height < 32rem) {
+  .pads { grid-area: 2 / 1; align-self: end; z-index: 1; background: none; opacity: 0.75; pointer-events: none; }
+  .pads button { pointer-events: auto; }
+  .dungeon .stage { grid-area: 2 / 1; }
+  .bar { padding-block: 0; }
+  .hint { min-height: 0; padding-block: 0.2rem; font-size: 0.85rem; }
+}
 
 /* Cards */
 
@@ -145,7 +165,8 @@ dialog footer { display: flex; flex-wrap: wrap; justify-content: end; gap: 0.5re
 
 .awards li {
   display: grid;
-  justify-items: center;
+  grid-template-rows: auto 1fr auto;
+  place-items: center;
   gap: 0.2rem;
   margin: 0;
   padding: 0.8rem 0.3rem;
@@ -165,8 +186,10 @@ dialog footer { display: flex; flex-wrap: wrap; justify-content: end; gap: 0.5re
 
 @media (width < 40rem) {
   .bar { gap: 0; padding-inline: 0.6rem 0.2rem; }
-  .bar h1 { font-size: 1rem; }
+  .bar h1 { font-size: 0.95rem; line-height: 1.1; white-space: normal; }
+  .bar .numeral { margin-inline-end: 0.3rem; }
+  dialog footer button { flex: 1 0 auto; }
   .yours svg { width: 4.6rem; }
   .clock { min-width: 3.4rem; margin: 0; font-size: 0.9rem; }
-  .hint { font-size: 0.9rem; }
+  .hint { flex-direction: column; gap: 0.4rem; font-size: 0.9rem; }
 }

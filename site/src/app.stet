@@ -4,6 +4,7 @@ import ./cards { PauseCard, ResultCard }
 import ./controls
 import ./heading { Heading }
 import ./narration
+import ./pads { Pads }
 import ./session
 import ./stage { Stage }
 import ./title { Title }
@@ -48,18 +49,25 @@ view Dungeon() {
     <Heading/>
     <div class="stage">
       <Stage key={session.dungeon}/>
-      <div class="advice" role="status">
-        if narration.advice(session.game) is some(advice) { <p>{advice}</p> }
-      </div>
+      <Advice/>
+    </div>
+    <div class="hint">
+      <p>{session.plan.hint}</p>
       if session.phase == :ready {
-        <div class="prompt">
-          <button class="primary" autofocus on.click={session.play()}>"Wake the slime"</button>
-          <small class="wide-only">"or press any arrow key"</small>
-        </div>
+        <button class="primary" autofocus on.click={session.play()}>"Wake the slime"</button>
       }
     </div>
-    <p class="hint">{session.plan.hint}</p>
+    <Pads/>
   </div>
   if session.phase == :paused { <PauseCard on.key={run_shortcut(value)}/> }
   if session.phase == :over { <ResultCard on.key={run_shortcut(value)}/> }
+}
+
+// It keeps to the half of the dungeon that the slime isn't in.
+view Advice() {
+  live is_low = session.game.heart().y < session.game.floor.size().y / 2.0
+
+  <div class="advice" class.low={@is_low} role="status">
+    if narration.advice(session.game) is some(advice) { <p>{advice}</p> }
+  </div>
 }

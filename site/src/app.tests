@@ -1,4 +1,4 @@
-import test_tabs { BrowserTab, css, open_blank_tab, role, wait }
+import test_tabs { BrowserTab, becomes_true, css, open_blank_tab, role, wait }
 
 with test_tabs
 
@@ -178,4 +178,49 @@ test "an anvil changes the key in the bar, and starting over changes it back" {
   expect tab.name_of(css(".yours svg")) == "Your teeth: short, tall, short, short"
   tab.click("Restart")
   expect tab.name_of(css(".yours svg")) == "Your teeth: short, short, short, short"
+}
+
+test "holding the pointer on the lock swims the key into it" {
+  tab = first_dungeon()
+  tab.click("Wake the slime")
+  wait(8s)
+  tab.point_at(canvas, 640.0, (tab.bounding_box(canvas).height - 480.0) / 2.0 + 130.0)
+  tab.pointer_down()
+  expect becomes_true(5s, () => picture(tab) == "The key is in the lock")
+}
+
+test "a pointer that has been lifted doesn't steer" {
+  tab = first_dungeon()
+  tab.point_at(canvas, 1000.0, 280.0)
+  tab.pointer_down()
+  tab.pointer_up()
+  tab.point_at(canvas, 1010.0, 280.0)
+  wait(2s)
+  expect clock(tab) == "2.0 s" and picture(tab) == "The slime is heading for the cheese"
+}
+
+fn phone() -> BrowserTab {
+  tab = open_blank_tab()
+  tab.add_touch_screen()
+  tab.resize(390, 760)
+  tab.set_frame_rate(10)
+  tab.visit("/")
+  tab
+}
+
+test "on a phone everything fits, two pads can be held at once, and a canceled touch lets go" {
+  tab = phone()
+  expect not tab.overflows_horizontally(css("html"))
+  tab.tap("Play")
+  expect not tab.overflows_horizontally(css("html"))
+
+  tab.finger_down("Paddle", 20.0, 20.0)
+  wait(1200ms)
+  expect picture(tab) == "The slime is flinching"
+  tab.finger_down("Turn left", 20.0, 20.0, finger: 2)
+  expect tab.count(css(".pads .held")) == 2
+  tab.finger_up(finger: 2)
+  expect tab.count(css(".pads .held")) == 1
+  tab.cancel_touch()
+  expect tab.count(css(".pads .held")) == 0
 }

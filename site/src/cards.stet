@@ -25,6 +25,8 @@ pub view Instructions() {
     <dd>"Turn"</dd>
     <dt><kbd>"↑"</kbd><kbd>"↓"</kbd></dt>
     <dd>"Paddle and back up"</dd>
+    <dt>"Hold"</dt>
+    <dd>"Swim to the pointer, or your finger"</dd>
     <dt>"Poke"</dt>
     <dd>"Hit the skin, and it flinches away"</dd>
   </dl>

@@ -1,5 +1,7 @@
 // What the player is holding down.
+import ./rules/key { Pose }
 import ./rules/swimming { Helm }
+import ./rules/vector { Vector }
 
 pub type Control = left | right | forward | backward
 
@@ -15,13 +17,38 @@ pub table control_for(code: Str) -> Control? {
 // Each control is filed under whatever holds it, since two keys can hold the same one.
 var held = Map<Text, Control>()
 
+// A pointer that's held down on the dungeon, and the pixel that it's at.
+pub data Pointer { id: Int, pixel: Vector }
+
+pub var pointer: Pointer? = none
+
 pub fn hold(holder: Str, control: Control) { @held[holder] = control }
 pub fn release(holder: Str) { _ = @held.swap_remove(holder) }
-pub fn release_all() { @held = Map() }
 pub fn is_held(control: Control) -> Bool { @held.any((_, other) => other == control) }
 
-// Opposite controls cancel out.
-pub fn helm() -> Helm {
+pub fn press_pointer(id: Int, pixel: Vector) { @pointer = Pointer { id, pixel } }
+
+pub fn move_pointer(id: Int, pixel: Vector) {
+  if @pointer?.id == id { press_pointer(id, pixel) }
+}
+
+pub fn lift_pointer(id: Int) {
+  if @pointer?.id == id { @pointer = none }
+}
+
+pub fn release_all() {
+  @held = Map()
+  @pointer = none
+}
+
+// `aim` is the place in the dungeon that the pointer is held on. The key swims there, unless it's
+// there already or a control is held too.
+pub fn helm(pose: Pose, aim: Vector?) -> Helm {
+  if @held.is_empty() and aim is some(place) and place.distance_to(pose.center) > 20.0 {
+    return Helm.toward(pose, place - pose.center)
+  }
+
+  // Opposite controls cancel out.
   Helm {
     turn: match (is_held(:left), is_held(:right)) {
       (true, false) => :left

@@ -9,6 +9,7 @@ import ./rules/plan { Plan }
 import ./rules/records { Record }
 import ./rules/swimming { Helm }
 import ./rules/urge { tick_seconds }
+import ./rules/vector { Vector }
 
 // How long the last animation has to itself, before the result is shown.
 const finale_seconds = 2.0
@@ -70,7 +71,13 @@ pub fn take_hold(holder: Str, control: Control) {
   controls.hold(holder, control)
 }
 
-pub fn pass_time(seconds: F64) {
+pub fn point(id: Int, pixel: Vector) {
+  if @phase == :ready { play() }
+  controls.press_pointer(id, pixel)
+}
+
+// `aim` is the place in the dungeon that the pointer is held on.
+pub fn pass_time(seconds: F64, aim: Vector?) {
   @spare_seconds += seconds
 
   // Rounding to the nearest tick keeps a screen of 60 frames a second at one tick to a frame.
@@ -79,7 +86,7 @@ pub fn pass_time(seconds: F64) {
     match @phase {
       :title => _ = advance(lobby.helm(@game))
       :ready | :over => @scene.advance(@game, Helm {}, [])
-      :playing => tick()
+      :playing => tick(controls.helm(@game.pose(), aim))
       :paused => {}
     }
   }
@@ -91,8 +98,8 @@ fn advance(helm: Helm) -> List<Event> {
   events
 }
 
-fn tick() {
-  events = advance(controls.helm())
+fn tick(helm: Helm) {
+  events = advance(helm)
 
   // A win is saved at once, in case the player leaves before its card comes up.
   if events.any(event => event is :unlocked(_)) and @win is some(win) {

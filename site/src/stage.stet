@@ -3,6 +3,7 @@ import browser
 import ./art/camera { Camera }
 import ./art/ink { Pen }
 import ./art/stonework
+import ./controls
 import ./narration
 import ./rules/vector { Vector }
 import ./session
@@ -14,9 +15,16 @@ pub view Stage() {
   <canvas
     role="img"
     aria-label={narration.description(session.game)}
+    on.pointerdown={if event.button == 0 { session.point(event.id, pixel_of(event)) }}
+    on.pointermove={controls.move_pointer(event.id, pixel_of(event))}
+    on.pointerup={controls.lift_pointer(event.id)}
+    on.pointercancel={controls.lift_pointer(event.id)}
+    on.contextmenu={event.prevent_default()}
     on.mount={await animate(element)}
   ></canvas>
 }
+
+fn pixel_of(event: PointerEvent) -> Vector { Vector { x: event.x, y: event.y } }
 
 fn animate(canvas: HTMLCanvasElement) {
   pen = canvas.get_context("2d") else return
@@ -27,13 +35,13 @@ fn animate(canvas: HTMLCanvasElement) {
     now = await Window.next_frame()
     seconds = min(now - last_frame, longest_frame_ms) / 1000.0
     last_frame = now
-    session.pass_time(seconds)
 
     screen = Vector { x: F64(canvas.client_width), y: F64(canvas.client_height) }
     goal = shot(screen)
     var camera = last_camera else goal
     camera.glide(goal, seconds)
     last_camera = camera
+    session.pass_time(seconds, controls.pointer.map(it => camera.to_world(it.pixel, screen)))
 
     begin_frame(canvas, pen, camera, screen)
     if stones is some(picture) { stonework.show(pen, picture) }

@@ -34,3 +34,7 @@ pub fn Camera.glide(edit self, goal: Camera, seconds: F64) {
 pub fn Camera.to_screen(self, point: Vector, screen: Vector) -> Vector {
   (point - @center) * @scale + screen / 2.0
 }
+
+pub fn Camera.to_world(self, pixel: Vector, screen: Vector) -> Vector {
+  (pixel - screen / 2.0) / @scale + @center
+}

@@ -12,3 +12,9 @@ test "a phone follows the slime, and stops at the edge of the world" {
     == Vector { x: 700.0, y: 280.0 }
   expect Camera.on(Vector {}, world, screen, 1.0).center.x.is_near(210.0, 0.001)
 }
+
+test "a pixel leads back to the point that's drawn there" {
+  camera = Camera { center: Vector { x: 300.0, y: 200.0 }, scale: 2.0 }
+  screen = Vector { x: 800.0, y: 600.0 }
+  expect camera.to_world(Vector { x: 500.0, y: 100.0 }, screen) == Vector { x: 350.0, y: 100.0 }
+}

@@ -70,7 +70,7 @@ fn draw_bars(pen: Pen, cell: Cell, lift: F64) {
 // Its face shows a key's four teeth, with the one that it cuts in color.
 pub fn draw_anvil(pen: Pen, anvil: Anvil) {
   ink.glow(pen, anvil.place, 62.0, "150 170 255", 0.22)
-  ink.placed(pen, anvil.place, 0.0, 1.0, () => {
+  ink.placed(pen, anvil.place, 0.0, 1.2, () => {
     foot = [
       at(-9.0, 8.0), at(13.0, 8.0), at(9.0, 15.0), at(19.0, 24.0), at(-15.0, 24.0), at(-5.0, 15.0),
     ]

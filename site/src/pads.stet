@@ -1,0 +1,28 @@
+// Buttons to hold, for a screen that has no keyboard.
+import icons { Icon }
+import ./controls { Control }
+import ./session
+
+pub view Pads() {
+  <div class="pads">
+    <Pad control={:left} label="Turn left" icon={icons.undo_2}/>
+    <Pad control={:right} label="Turn right" icon={icons.redo_2}/>
+    <Pad control={:backward} label="Back up" icon={icons.chevron_down}/>
+    <Pad control={:forward} label="Paddle" icon={icons.chevrons_up}/>
+  </div>
+}
+
+view Pad(control: Control, label: Str, icon: icons.Drawing) {
+  <button
+    aria-label={label}
+    class.held={controls.is_held(control)}
+    on.pointerdown={session.take_hold("finger {event.id}", control)}
+    // Hearing moves keeps the pointer's events coming here, even if it slides off the button.
+    on.pointermove={}
+    on.pointerup={controls.release("finger {event.id}")}
+    on.pointercancel={controls.release("finger {event.id}")}
+    on.contextmenu={event.prevent_default()}
+  >
+    <Icon name={icon}/>
+  </button>
+}
