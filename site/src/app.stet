@@ -6,15 +6,17 @@ import ./heading { Heading }
 import ./narration
 import ./pads { Pads }
 import ./session
+import ./sound
 import ./stage { Stage }
 import ./title { Title }
 
-type Shortcut = restart | pause
+type Shortcut = restart | pause | mute
 
 const commands = [
   Command { id: Shortcut.restart, label: "Restart", keys: "r" },
   Command { id: Shortcut.pause, label: "Pause", keys: "p" },
   Command { id: Shortcut.pause, label: "Pause", keys: "escape" },
+  Command { id: Shortcut.mute, label: "Mute", keys: "m" },
 ]
 
 var listener = shortcuts.Listener()
@@ -33,6 +35,7 @@ fn run_shortcut(event: KeyEvent) {
   shortcut = @listener.press(event, commands) else return
   if event.repeat { return }
   match shortcut {
+    :mute => sound.toggle()
     :restart => session.restart()
     :pause => if session.phase == :paused { session.play() } else { session.pause() }
   }

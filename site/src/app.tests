@@ -224,3 +224,18 @@ test "on a phone everything fits, two pads can be held at once, and a canceled t
   tab.cancel_touch()
   expect tab.count(css(".pads .held")) == 0
 }
+
+test "M mutes the sound, which stays muted after a reload until it's switched back on" {
+  tab = first_dungeon()
+  tab.press("m")
+  tab.reload()
+  tab.click("Play")
+  expect tab.attribute("Mute", "aria-pressed") == "true"
+
+  tab.click("Wake the slime")
+  tab.click("Pause")
+  expect not tab.is_checked("Sound")
+  tab.click("Sound")
+  tab.click("Carry on")
+  expect tab.attribute("Mute", "aria-pressed") == "false"
+}

@@ -6,11 +6,16 @@ import ./progress
 import ./rules/dungeons
 import ./rules/records { Record }
 import ./session
+import ./sound
 
 pub view PauseCard(on.key: KeyEvent) {
   <dialog.Dialog aria-label="Paused" on.close={session.play()} on.keydown={on.key(event)}>
     <h2>"Paused"</h2>
     <Instructions/>
+    <label>
+      <input type="checkbox" role="switch" checked={not sound.is_muted} on.change={sound.toggle()}/>
+      "Sound"
+    </label>
     <footer>
       <button class="ghost" on.click={session.leave()}>"Dungeons"</button>
       <button on.click={session.restart()}>"Start over"</button>

@@ -4,6 +4,7 @@ import ./art/brass
 import ./narration
 import ./rules/key { Teeth }
 import ./session
+import ./sound
 
 pub view Heading() {
   <header class="bar">
@@ -27,6 +28,15 @@ pub view Heading() {
       on.click={session.restart()}
     >
       <Icon name={icons.rotate_ccw}/>
+    </button>
+    <button
+      class="ghost icon wide-only"
+      aria-label="Mute"
+      aria-pressed={sound.is_muted}
+      title="Mute (M)"
+      on.click={sound.toggle()}
+    >
+      <Icon name={if sound.is_muted { icons.volume_x } else { icons.volume_2 }}/>
     </button>
     <button class="ghost icon" aria-label="Pause" title="Pause (P)" on.click={session.pause()}>
       <Icon name={icons.pause}/>

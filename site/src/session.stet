@@ -10,6 +10,7 @@ import ./rules/records { Record }
 import ./rules/swimming { Helm }
 import ./rules/urge { tick_seconds }
 import ./rules/vector { Vector }
+import ./sound
 
 // How long the last animation has to itself, before the result is shown.
 const finale_seconds = 2.0
@@ -100,6 +101,7 @@ fn advance(helm: Helm) -> List<Event> {
 
 fn tick(helm: Helm) {
   events = advance(helm)
+  for event in events { sound.play(event) }
 
   // A win is saved at once, in case the player leaves before its card comes up.
   if events.any(event => event is :unlocked(_)) and @win is some(win) {
