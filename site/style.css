@@ -103,7 +103,7 @@ main { height: 100dvh; outline: none; }
 .numeral { margin-inline-end: 0.6rem; color: var(--brass); }
 
 .yours { display: flex; align-items: center; gap: 0.7rem; color: var(--muted-foreground); }
-.yours svg { width: 7.5rem; height: 2.4rem; }
+.key-badge { width: 7.5rem; height: 2.4rem; }
 
 .clock { min-width: 5rem; margin: 0 0.6rem 0 0; font-size: 1.1rem; font-variant-numeric: tabular-nums; text-align: end; }
 
@@ -179,6 +179,11 @@ dialog footer { display: flex; flex-wrap: wrap; justify-content: end; gap: 0.5re
 .awards svg { width: 2rem; height: 2rem; }
 .awards .earned { border: 1px solid var(--brass); background: rgb(243 192 90 / 0.1); color: var(--brass); }
 
+.patterns { display: grid; grid-template-columns: auto 1fr; align-items: center; gap: 0 0.9rem; padding: 0.5rem 0.8rem; border-radius: var(--radius); background: var(--night); }
+.patterns dt, .patterns dd { display: flex; flex-wrap: wrap; margin: 0; }
+.patterns .key-badge { width: 6rem; }
+
+dialog .instructions { margin-bottom: 1rem; }
 .instructions { display: grid; grid-template-columns: auto 1fr; align-items: center; gap: 0.45rem 0.9rem; margin: 0; }
 .instructions dt { display: flex; gap: 0.25rem; margin: 0; color: var(--slime); font-weight: 600; }
 .instructions dd { margin: 0; }

@@ -48,6 +48,7 @@ fn dock_in_the_pantry(tab: BrowserTab) {
 test "the slime sleeps until a control is touched, and then crawls toward the cheese" {
   tab = first_dungeon()
   expect clock(tab) == "0.0 s" and color_in_pantry(tab, 168.0, 270.0).1 > 110
+  expect picture(tab) == "The slime is asleep" and tab.is_disabled("Pause")
   tab.press("down")
   wait(4s)
   expect clock(tab) == "4.0 s" and picture(tab) == "The slime is heading for the cheese"
@@ -238,4 +239,20 @@ test "M mutes the sound, which stays muted after a reload until it's switched ba
   tab.click("Sound")
   tab.click("Carry on")
   expect tab.attribute("Mute", "aria-pressed") == "false"
+}
+
+test "the pause card shows the teeth of every lock, and the keys work again after it" {
+  tab = title_screen()
+  tab.click(css(".dungeons .name", text: "Three Doors"))
+  tab.click("Wake the slime")
+  tab.click("Pause")
+  expect tab.is_visible(role(:img, "Lock 1: tall, middle, middle, short"))
+  expect tab.is_visible(role(:img, "Lock 3: tall, middle, short, middle"))
+  heights =
+    [1, 2, 3, 4].map(i => tab.attribute(css(".yours rect:nth-child({i})"), "height") else "")
+  expect heights == ["14.5", "10.5", "7", "10.5"]
+
+  tab.click("Carry on")
+  hold(tab, "up", 1200ms)
+  expect picture(tab) == "The slime is flinching"
 }

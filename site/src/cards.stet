@@ -1,5 +1,6 @@
 // The cards that come up over the dungeon, at a pause or at the end.
 import widgets/dialog
+import ./badge { KeyBadge }
 import ./medals { Awards }
 import ./narration
 import ./progress
@@ -11,6 +12,7 @@ import ./sound
 pub view PauseCard(on.key: KeyEvent) {
   <dialog.Dialog aria-label="Paused" on.close={session.play()} on.keydown={on.key(event)}>
     <h2>"Paused"</h2>
+    <Patterns/>
     <Instructions/>
     <label>
       <input type="checkbox" role="switch" checked={not sound.is_muted} on.change={sound.toggle()}/>
@@ -22,6 +24,22 @@ pub view PauseCard(on.key: KeyEvent) {
       <button class="primary" autofocus on.click={session.play()}>"Carry on"</button>
     </footer>
   </dialog.Dialog>
+}
+
+// On a small screen a door's sign may be out of sight, so the pause card repeats them all.
+view Patterns() {
+  <dl class="patterns">
+    <dt>"You"</dt>
+    <dd><KeyBadge label="Your teeth" teeth={session.game.teeth}/></dd>
+    <dt>
+      if session.game.locks.size == 1 { "The lock" } else { "The locks" }
+    </dt>
+    <dd>
+      for i, lock in session.game.locks key i {
+        <KeyBadge label="Lock {i + 1}" teeth={lock.teeth}/>
+      }
+    </dd>
+  </dl>
 }
 
 pub view Instructions() {

@@ -1,8 +1,7 @@
 // The bar above the dungeon.
 import icons { Icon }
-import ./art/brass
+import ./badge { KeyBadge }
 import ./narration
-import ./rules/key { Teeth }
 import ./session
 import ./sound
 
@@ -18,7 +17,7 @@ pub view Heading() {
     </button>
     <h1><span class="numeral">{session.dungeon + 1}</span>{session.plan.name}</h1>
     <div class="yours">
-      <span class="wide-only">"You"</span><KeyBadge teeth={session.game.teeth}/>
+      <span class="wide-only">"You"</span><KeyBadge label="Your teeth" teeth={session.game.teeth}/>
     </div>
     <p class="clock">{narration.clock(session.game.ticks)}</p>
     <button
@@ -38,27 +37,14 @@ pub view Heading() {
     >
       <Icon name={if sound.is_muted { icons.volume_x } else { icons.volume_2 }}/>
     </button>
-    <button class="ghost icon" aria-label="Pause" title="Pause (P)" on.click={session.pause()}>
+    <button
+      class="ghost icon"
+      aria-label="Pause"
+      title="Pause (P)"
+      disabled={session.phase == :ready}
+      on.click={session.pause()}
+    >
       <Icon name={icons.pause}/>
     </button>
   </header>
-}
-
-// The player's key, lying the same way as those on the doors' signs.
-view KeyBadge(teeth: Teeth) {
-  <svg viewBox="-47 -13 94 30" role="img" aria-label="Your teeth: {narration.pattern(teeth)}">
-    for i, tooth in teeth key i {
-      <rect
-        x={brass.tooth_x(i)}
-        width={brass.tooth_width}
-        height={brass.tooth_length(tooth)}
-        rx="1.5"
-        fill={brass.enamel(tooth)}
-      />
-    }
-    <g fill="none" stroke="#eeb23f" stroke-width="4.5" stroke-linecap="round">
-      <circle cx="-34.5" r="7.6"/>
-      <path d="M -25 0 H 42 M -20 -4 V 4"/>
-    </g>
-  </svg>
 }

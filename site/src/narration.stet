@@ -44,6 +44,7 @@ table complaint(reason: Refusal) -> Str {
 pub fn description(game: Game) -> Text {
   if game.fate is :unlocked(_) { return "The key is in the lock" }
   if game.fate is :drained(_) { return "The slime has gone down a drain" }
+  if game.ticks == 0 { return "The slime is asleep" }
   if game.urge() is :flee(_) { return "The slime is flinching" }
   smell = game.craving() else return "The slime is resting"
   "The slime is {if game.meal() is none { "heading for" } else { "eating" }} the {smell.lure.label}"

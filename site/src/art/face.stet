@@ -7,7 +7,7 @@ import ../rules/vector { Vector }
 import ./ink { Pen, at }
 import ./lures
 
-pub type Mood = calm | chewing | tickled | straining | surprised
+pub type Mood = asleep | calm | chewing | tickled | straining | surprised
 
 const dark = "#0c2a17"
 
@@ -35,6 +35,8 @@ pub fn Face.draw(self, pen: Pen, heart: Vector, mood: Mood, seconds: F64) {
       if mood is :tickled | :straining {
         squint = [eye + at(side * 6.0, -6.0), eye - at(side * 6.0, 0.0), eye + at(side * 6.0, 6.0)]
         ink.line(pen, squint, 3.6, dark)
+      } else if mood == :asleep {
+        ink.line(pen, [eye + at(-8.0, 1.0), eye + at(0.0, 5.0), eye + at(8.0, 1.0)], 3.6, dark)
       } else if mood == :chewing or is_blinking {
         ink.line(pen, [eye + at(-7.0, 3.0), eye + at(0.0, -3.0), eye + at(7.0, 3.0)], 3.6, dark)
       } else {
@@ -57,6 +59,7 @@ fn mouth(pen: Pen, mood: Mood, seconds: F64) {
   match mood {
     :calm =>
       ink.line(pen, [at(-6.0, 16.0), at(-2.5, 19.0), at(2.5, 19.0), at(6.0, 16.0)], 2.8, dark)
+    :asleep => ink.disc(pen, middle, 3.0 + (seconds * 2.0).sin(), dark)
     :chewing => ink.oval(pen, middle, 7.0, 4.0 + 3.0 * (seconds * 14.0).sin(), dark)
     :tickled => ink.oval(pen, middle, 9.0, 7.0 + (seconds * 30.0).sin(), dark)
     :surprised => ink.oval(pen, middle + at(0.0, 2.0), 4.5, 6.0, dark)

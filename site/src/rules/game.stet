@@ -136,6 +136,8 @@ pub fn Game.advance(edit self, helm: Helm) -> List<Event> {
   @ticks += 1
   if edit @last_poke is some(poke) and poke.ticks_ago < flinch_ticks { poke.ticks_ago += 1 }
   was_jammed = @jam() is not none
+
+  // If the belly refuses a tick, the slime and the key just stay where they were.
   _ = @belly.advance(@floor, @gaps, @wanted_velocity(), helm, @seconds())
   if not was_jammed and @jam() is some(gap) { events.push(:jammed(gap)) }
 

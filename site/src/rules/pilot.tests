@@ -13,15 +13,15 @@ pub fn ride(game: Game) -> Helm {
   Helm { turn: Helm.toward(game.pose(), line).turn }
 }
 
-// Lies crosswise to the gap that the plate is in, until the gate is up.
+// Points the key south, which is crosswise to every gap that has a plate in it.
+pub fn lie_crosswise(game: Game) -> Helm {
+  Helm { turn: Helm.toward(game.pose(), Vector { y: 1.0 }).turn }
+}
+
 pub fn open_gate(edit game: Game) {
   plate = game.winch?.plate else panic("this dungeon has no gate")
   steer(edit game, it => ride(it), it => it.heart().distance_to(plate) < 190.0)
-  steer(
-    edit game,
-    it => Helm { turn: Helm.toward(it.pose(), Vector { y: 1.0 }).turn },
-    it => it.winch?.is_open() == true,
-  )
+  steer(edit game, it => lie_crosswise(it), it => it.winch?.is_open() == true)
 }
 
 // Pokes the slime from behind, to drive it along a scent.
