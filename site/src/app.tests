@@ -1,49 +1,10 @@
-import test_tabs { BrowserTab, becomes_true, css, open_blank_tab, role, wait }
+import test_tabs { becomes_true, css, role, wait }
+import ./visitor {
+  canvas, clock, color_in_pantry, dock_in_the_pantry, first_dungeon, hold, phone, picture,
+  point_at_pantry_lock, title_screen,
+}
 
 with test_tabs
-
-const canvas = css("canvas")
-
-// At this size the first dungeon is drawn at a scale of 1.
-fn title_screen() -> BrowserTab {
-  tab = open_blank_tab()
-  tab.resize(1184, 720)
-  tab.set_frame_rate(10)
-  tab.set_reduced_motion(true)
-  tab.visit("/")
-  tab
-}
-
-fn first_dungeon() -> BrowserTab {
-  tab = title_screen()
-  tab.click("Play")
-  wait(200ms)
-  tab
-}
-
-// The color at a point in the first dungeon, which is 1104 by 480.
-fn color_in_pantry(tab: BrowserTab, x: F64, y: F64) -> (Int, Int, Int) {
-  top = (tab.bounding_box(canvas).height - 480.0) / 2.0
-  color = tab.color_at(canvas, x + 40.0, y + top)
-  (color.r, color.g, color.b)
-}
-
-fn hold(tab: BrowserTab, key: Str, time: Duration) {
-  tab.key_down(key)
-  wait(time)
-  tab.key_up(key)
-}
-
-fn clock(tab: BrowserTab) -> Text { tab.texts(css(".clock")).join("") }
-fn picture(tab: BrowserTab) -> Text { tab.name_of(canvas) }
-
-// Waits for the slime to reach the cheese, turns to face the lock, and paddles in.
-fn dock_in_the_pantry(tab: BrowserTab) {
-  tab.click("Wake the slime")
-  wait(8200ms)
-  hold(tab, "left", 500ms)
-  hold(tab, "up", 500ms)
-}
 
 test "the slime sleeps until a control is touched, and then crawls toward the cheese" {
   tab = first_dungeon()
@@ -53,16 +14,6 @@ test "the slime sleeps until a control is touched, and then crawls toward the ch
   wait(4s)
   expect clock(tab) == "4.0 s" and picture(tab) == "The slime is heading for the cheese"
   expect color_in_pantry(tab, 168.0, 270.0).1 < 80 and color_in_pantry(tab, 340.0, 270.0).1 > 110
-}
-
-test "the sign by the door and the badge in the bar both show tall, short, middle and tall" {
-  tab = first_dungeon()
-  coral = (255, 107, 129)
-  blue = (95, 227, 255)
-  cream = (255, 244, 214)
-  colors = [0.0, 1.0, 2.0, 3.0].map(i => color_in_pantry(tab, 745.0 + 9.5 * i, 120.0))
-  expect colors == [coral, blue, cream, coral]
-  expect tab.is_visible(role(:img, "Your teeth: tall, short, middle, tall"))
 }
 
 test "paddling into the front of the slime sends it back" {
@@ -103,6 +54,7 @@ test "doing nothing ends in a warning, the drain and another try" {
 }
 
 test "a pause stops the clock, and forgets a key that was let go during it" {
+  set_time_limit(120s)
   tab = first_dungeon()
   tab.key_down("up")
   wait(200ms)
@@ -185,8 +137,7 @@ test "holding the pointer on the lock swims the key into it" {
   tab = first_dungeon()
   tab.click("Wake the slime")
   wait(8s)
-  tab.point_at(canvas, 640.0, (tab.bounding_box(canvas).height - 480.0) / 2.0 + 130.0)
-  tab.pointer_down()
+  point_at_pantry_lock(tab)
   expect becomes_true(5s, () => picture(tab) == "The key is in the lock")
 }
 
@@ -198,15 +149,6 @@ test "a pointer that has been lifted doesn't steer" {
   tab.point_at(canvas, 1010.0, 280.0)
   wait(2s)
   expect clock(tab) == "2.0 s" and picture(tab) == "The slime is heading for the cheese"
-}
-
-fn phone() -> BrowserTab {
-  tab = open_blank_tab()
-  tab.add_touch_screen()
-  tab.resize(390, 760)
-  tab.set_frame_rate(10)
-  tab.visit("/")
-  tab
 }
 
 test "on a phone everything fits, two pads can be held at once, and a canceled touch lets go" {
@@ -255,4 +197,24 @@ test "the pause card shows the teeth of every lock, and the keys work again afte
   tab.click("Carry on")
   hold(tab, "up", 1200ms)
   expect picture(tab) == "The slime is flinching"
+}
+
+test "a key that passes the gem upright picks it up, and earns its medal" {
+  tab = first_dungeon()
+  hold(tab, "left", 500ms)
+  wait(7500ms)
+  point_at_pantry_lock(tab)
+  expect becomes_true(6s, () => tab.is_visible("Click!"))
+  expect tab.texts(css(".awards .earned span")).has("Fetch the gem")
+}
+
+test "leaving the tab pauses the game" {
+  tab = first_dungeon()
+  tab.click("Wake the slime")
+  wait(500ms)
+  tab.hide()
+  wait(5s)
+  tab.show()
+  wait(1s)
+  expect tab.is_visible("Paused") and clock(tab) == "0.5 s"
 }

@@ -1,0 +1,47 @@
+import test_tabs { role, wait }
+import ./rules/dungeons
+import ./rules/game { Game }
+import ./rules/swimming { Helm }
+import ./visitor { canvas, color_in_pantry, dock_in_the_pantry, first_dungeon, hold }
+
+with test_tabs
+
+const coral = (255, 107, 129)
+const blue = (95, 227, 255)
+const cream = (255, 244, 214)
+
+test "the sign by the door and the badge in the bar both show tall, short, middle and tall" {
+  tab = first_dungeon()
+  colors = [0.0, 1.0, 2.0, 3.0].map(i => color_in_pantry(tab, 745.0 + 9.5 * i, 120.0))
+  expect colors == [coral, blue, cream, coral]
+  expect tab.is_visible(role(:img, "Your teeth: tall, short, middle, tall"))
+}
+
+test "the key is drawn where the rules have it, with its own teeth" {
+  tab = first_dungeon()
+  hold(tab, "right", 500ms)
+
+  var game = Game(dungeons.all[0])
+  for _ in 0..30 { _ = game.advance(Helm { turn: :right }) }
+
+  // These points are on the first and the last tooth, which are both tall.
+  for along in [3.0, 31.5] {
+    point = game.pose().along(along) + game.pose().facing().across() * 7.5
+    expect color_in_pantry(tab, point.x, point.y) == coral
+  }
+}
+
+test "the next dungeon has its own floor, where the first has solid rock" {
+  tab = first_dungeon()
+  box = tab.bounding_box(canvas)
+
+  // This is the middle of a flagstone, and not the mortar between two.
+  (x, y) = (box.width / 2.0 + 22.0, box.height / 2.0 + 180.0)
+  expect tab.color_at(canvas, x, y).r < 20
+
+  dock_in_the_pantry(tab)
+  wait(3s)
+  tab.click("Next dungeon")
+  wait(200ms)
+  expect tab.color_at(canvas, x, y).r > 28
+}

@@ -1,0 +1,59 @@
+// Steps that the page's tests share.
+import test_tabs { BrowserTab, css, open_blank_tab, wait }
+
+pub const canvas = css("canvas")
+
+// At this size the first dungeon is drawn at a scale of 1.
+pub fn title_screen() -> BrowserTab {
+  tab = open_blank_tab()
+  tab.resize(1184, 720)
+  tab.set_frame_rate(10)
+  tab.set_reduced_motion(true)
+  tab.visit("/")
+  tab
+}
+
+pub fn first_dungeon() -> BrowserTab {
+  tab = title_screen()
+  tab.click("Play")
+  wait(200ms)
+  tab
+}
+
+// The color at a point in the first dungeon, which is 1104 by 480.
+pub fn color_in_pantry(tab: BrowserTab, x: F64, y: F64) -> (Int, Int, Int) {
+  top = (tab.bounding_box(canvas).height - 480.0) / 2.0
+  color = tab.color_at(canvas, x + 40.0, y + top)
+  (color.r, color.g, color.b)
+}
+
+pub fn hold(tab: BrowserTab, key: Str, time: Duration) {
+  tab.key_down(key)
+  wait(time)
+  tab.key_up(key)
+}
+
+pub fn clock(tab: BrowserTab) -> Text { tab.texts(css(".clock")).join("") }
+pub fn picture(tab: BrowserTab) -> Text { tab.name_of(canvas) }
+
+// Waits for the slime to reach the cheese, turns to face the lock, and paddles in.
+pub fn dock_in_the_pantry(tab: BrowserTab) {
+  tab.click("Wake the slime")
+  wait(8200ms)
+  hold(tab, "left", 500ms)
+  hold(tab, "up", 500ms)
+}
+
+pub fn phone() -> BrowserTab {
+  tab = open_blank_tab()
+  tab.add_touch_screen()
+  tab.resize(390, 760)
+  tab.set_frame_rate(10)
+  tab.visit("/")
+  tab
+}
+
+pub fn point_at_pantry_lock(tab: BrowserTab) {
+  tab.point_at(canvas, 640.0, (tab.bounding_box(canvas).height - 480.0) / 2.0 + 130.0)
+  tab.pointer_down()
+}
