@@ -1,5 +1,6 @@
 // The bar above the dungeon.
 import icons { Icon }
+import widgets/tooltips
 import ./badge { KeyBadge }
 import ./narration
 import ./session
@@ -10,7 +11,7 @@ pub view Heading() {
     <button
       class="ghost icon"
       aria-label="All dungeons"
-      title="All dungeons"
+      data-tip="All dungeons"
       on.click={session.leave()}
     >
       <Icon name={icons.layout_grid}/>
@@ -23,7 +24,8 @@ pub view Heading() {
     <button
       class="ghost icon"
       aria-label="Restart"
-      title="Restart (R)"
+      data-tip="Restart"
+      data-tip-keys="R"
       on.click={session.restart()}
     >
       <Icon name={icons.rotate_ccw}/>
@@ -32,7 +34,8 @@ pub view Heading() {
       class="ghost icon wide-only"
       aria-label="Mute"
       aria-pressed={sound.is_muted}
-      title="Mute (M)"
+      data-tip="Mute"
+      data-tip-keys="M"
       on.click={sound.toggle()}
     >
       <Icon name={if sound.is_muted { icons.volume_x } else { icons.volume_2 }}/>
@@ -40,11 +43,13 @@ pub view Heading() {
     <button
       class="ghost icon"
       aria-label="Pause"
-      title="Pause (P)"
+      data-tip="Pause"
+      data-tip-keys="P"
       disabled={session.phase == :ready}
       on.click={session.pause()}
     >
       <Icon name={icons.pause}/>
     </button>
   </header>
+  <tooltips.Tooltips/>
 }
