@@ -1,7 +1,7 @@
 // One attempt at a dungeon, from the first tick until the key is in a lock or down a drain.
 import ./belly { Belly }
 import ./floor { Cell, Floor, Gap }
-import ./key { Pose, Teeth }
+import ./key { Pose, Teeth, Tooth }
 import ./lock { Lock, Refusal }
 import ./plan { Anvil, Lure, Plan }
 import ./scent { Scent }
@@ -64,8 +64,30 @@ pub type Game {
       and lock.is_at_mouth(@belly.key.pose.tip())
       and lock.is_lined_up(@belly.key.pose)
   }
+  // Once the game is over, nothing changes how it ended.
+  claim every pub method {
+    if old @fate is not :swallowed { identical(self, old self) }
+  }
+  // Nothing makes a wrong key fit, except an anvil that it touches.
+  claim every pub method {
+    identical(@locks, old @locks) and identical(@anvils, old @anvils)
+  }
+  claim every pub method {
+    every i in 0..4 { @teeth[i] == (old @teeth)[i] or @is_on_anvil(i, @teeth[i]) }
+  }
+
+spec fn Game.is_on_anvil(self, position: Int, tooth: Tooth) -> Bool {
+  any anvil in @anvils {
+    anvil.cut.position == position
+      and anvil.cut.tooth == tooth
+      and @pose().touches(anvil.place, touch_range)
+  }
+}
 
 pub fn Game.new(plan: Plan) -> Game {
+  claim result.fate is :swallowed and result.teeth == plan.teeth
+  claim result.locks.map(lock => lock.teeth) == plan.locks
+
   floor = plan.floor()
   smells = plan.lures().map(((lure, place)) => Smell {
     lure,
@@ -127,8 +149,15 @@ fn Game.wanted_velocity(self) -> Vector {
 
 // Moves the game on by a tick, and returns what happened.
 pub fn Game.advance(edit self, helm: Helm) -> List<Event> {
-  // Once the game is over, nothing changes how it ended.
-  claim if old @fate is not :swallowed { identical(self, old self) }
+  spec was_on = old @fate is :swallowed
+
+  // A right key that's lined up in a keyhole is let in on that very tick, whatever is being held.
+  claim if was_on {
+    (@fate is :unlocked(_)) == @locks.any(lock => lock.answer(@pose(), @teeth) == :opens)
+  }
+
+  // The page saves a win when it hears of it, so it hears of each one, and of no other.
+  claim result.any(event => event is :unlocked(_)) == (was_on and @fate is :unlocked(_))
 
   var events = List<Event>()
   if @fate is not :swallowed { return events }

@@ -1,3 +1,5 @@
+import ./pilot
+
 fn corridor() -> Game {
   Game(Plan {
     name: "Test",
@@ -27,10 +29,12 @@ fn run(edit game: Game, helm: Helm, ticks: Int) -> List<Event> {
   events
 }
 
+fn heading(game: Game, direction: Vector) -> Helm { Helm.toward(game.pose(), direction) }
+
 // Swims one way until something happens, or for five seconds.
 fn swim(edit game: Game, direction: Vector, stroke: swimming.Stroke = :forward) -> List<Event> {
   for _ in 0..300 {
-    helm = Helm.toward(game.pose(), direction)
+    helm = heading(game, direction)
     events = game.advance(if helm.stroke == :drift { helm } else { Helm { ..helm, stroke } })
     if not events.is_empty() { return events }
   }
@@ -124,4 +128,33 @@ test "a lock refuses the right key if it backs in" {
   var game = at_lock([:tall; 4])
   expect swim(edit game, north * -1.0, stroke: :backward) == [:refused(game.locks[0])]
   expect game.rebuff()?.reason == :bow_first and game.fate == :swallowed
+}
+
+test "the right key is let in if it only coasts into the keyhole" {
+  var game = at_lock([:tall; 4])
+  lock = game.locks[0]
+  pilot.steer(edit game, it => heading(it, north), it => lock.depth_of(it.pose().tip()) > -17.0)
+  expect game.fate == :swallowed
+  expect run(edit game, Helm {}, 10) == [:unlocked(lock)]
+}
+
+test "a lock refuses the right key at a slant, and lets it in once it has straightened up" {
+  var game = at_lock([:tall; 4])
+  game.belly = Belly(Vector { x: 186.0, y: 92.0 }, (-50.0).to_radians())
+  expect game.advance(Helm {}) == [:refused(game.locks[0])] and game.rebuff()?.reason == :slanted
+  expect run(edit game, Helm { turn: :left }, 10) == [:unlocked(game.locks[0])]
+}
+
+test "a lock in any wall is entered from the floor beside it, and takes only its own teeth" {
+  map: List<Text> = ["###1###", "#.....#", "#.....#", "2..S..3", "#.....#", "#.....#", "#######"]
+  patterns: List<Teeth> = [[:short; 4], [:middle; 4], [:tall; 4]]
+  (door, fitting) = (each(0..3), each(0..3))
+  var game = Game(Plan { name: "Test", hint: "", teeth: patterns[fitting], locks: patterns, map })
+  (x, y) = [(168.0, 48.0), (48.0, 168.0), (288.0, 168.0)][door]
+  lock = game.locks[door]
+  expect lock.mouth == Vector { x, y } and lock.inward == (lock.mouth - game.heart()) / 120.0
+
+  game.belly = Belly(lock.mouth - lock.inward * 105.0, lock.inward.angle())
+  expected: Event = if door == fitting { :unlocked(lock) } else { :refused(lock) }
+  expect swim(edit game, lock.inward) == [expected]
 }

@@ -39,3 +39,21 @@ test "a key that's beside the keyhole, short of it or past it doesn't touch it" 
   (x, y) = each((495.0, 218.0), (495.0, 182.0), (486.0, 200.0), (514.0, 200.0))
   expect door.answer(with_tip_at(x, y, 0.0), pattern) == :untouched
 }
+
+// The model works in the lock's own terms, and knows the key's length and the limits by itself.
+test "in any wall, a lock opens for a tip within 17 by 13 pixels, at up to 32 degrees" {
+  wall = each(0.0, 90.0, 180.0, 270.0)
+  inward = Vector.toward(wall.to_radians())
+  lock = Lock { ..door, inward }
+  for slant in [-180.0, -148.0, -90.0, -32.5, -31.5, 0.0, 31.5, 32.5, 90.0, 148.0] {
+    for depth in [-92.0, -13.5, -12.5, 0.0, 12.5, 13.5, 92.0] {
+      for aside in [-17.5, -16.5, 0.0, 16.5, 17.5] {
+        tip = lock.mouth + inward * depth + inward.across() * aside
+        angle = (wall + slant).to_radians()
+        pose = Pose { center: tip - Vector { x: angle.cos(), y: angle.sin() } * 46.0, angle }
+        is_entering = slant.abs() < 32.0 and depth.abs() < 13.0 and aside.abs() < 17.0
+        expect (lock.answer(pose, pattern) == :opens) == is_entering
+      }
+    }
+  }
+}
