@@ -84,6 +84,8 @@ spec fn Game.is_on_anvil(self, position: Int, tooth: Tooth) -> Bool {
   }
 }
 
+spec fn Game.is_over(self, smell: Smell) -> Bool { @heart().distance_to(smell.place) < bite_range }
+
 pub fn Game.new(plan: Plan) -> Game {
   claim result.fate is :swallowed and result.teeth == plan.teeth
   claim result.locks.map(lock => lock.teeth) == plan.locks
@@ -158,6 +160,16 @@ pub fn Game.advance(edit self, helm: Helm) -> List<Event> {
 
   // The page saves a win when it hears of it, so it hears of each one, and of no other.
   claim result.any(event => event is :unlocked(_)) == (was_on and @fate is :unlocked(_))
+
+  // Any other tick that leaves the heart over a drain is the last, even in the middle of a flinch.
+  claim if was_on and @fate is not :unlocked(_) {
+    (@fate is :drained(_)) == (old @smells).any(smell => smell.lure == :drain and @is_over(smell))
+  }
+
+  // A flinching slime eats nothing.
+  claim if @last_poke is some(poke) and poke.ticks_ago < flinch_ticks {
+    @smells.map(it => it.bites_left) == old @smells.map(it => it.bites_left)
+  }
 
   var events = List<Event>()
   if @fate is not :swallowed { return events }
@@ -248,6 +260,21 @@ pub fn Game.rebuff(self) -> Rebuff? {
 
 // The slime eats only what it came for, but it falls down any drain.
 fn Game.feed(edit self, edit events: List<Event>) {
+  require @fate is :swallowed
+
+  // It takes one bite of the smell that it's following, once it's there, and touches no other.
+  spec before = old @smells
+  claim if @fate is :swallowed and old @urge() is :follow(index) and @is_over(before[index]) {
+    bitten = Smell { ..before[index], bites_left: before[index].bites_left - 1 }
+    if bitten.bites_left == 0 {
+      identical(@smells, before[..index] + before[index + 1..])
+    } else {
+      identical(@smells, before[..index] + [bitten] + before[index + 1..])
+    }
+  } else {
+    identical(@smells, before)
+  }
+
   heart = @heart()
   for smell in @smells {
     if smell.lure == :drain and heart.distance_to(smell.place) < bite_range {

@@ -43,6 +43,7 @@ fn swim(edit game: Game, direction: Vector, stroke: swimming.Stroke = :forward) 
 }
 
 const north = Vector { y: -1.0 }
+const east = Vector { x: 1.0 }
 
 test "left alone, the slime eats the strongest smell first, and ends down the drain" {
   var game = corridor()
@@ -157,4 +158,40 @@ test "a lock in any wall is entered from the floor beside it, and takes only its
   game.belly = Belly(lock.mouth - lock.inward * 105.0, lock.inward.angle())
   expected: Event = if door == fitting { :unlocked(lock) } else { :refused(lock) }
   expect swim(edit game, lock.inward) == [expected]
+}
+
+test "a slime that flinches onto a drain goes down it" {
+  var game = hall("#.......O.S.......k.#")
+  expect swim(edit game, east) is [:poked(_)]
+  expect run(edit game, Helm {}, 74) == [:drained] and game.urge() is :flee(_)
+}
+
+test "a drain takes the slime from 30 pixels away, even on its way to something else" {
+  var game = hall("#.........S..O....k.#")
+  (gap, is_lost) = each((29.0, true), (31.0, false))
+  game.belly = Belly(Vector { x: 648.0, y: 216.0 + gap }, 0.0)
+  expect game.craving()?.lure == :cake
+  expect (game.advance(Helm {}) == [:drained]) == is_lost
+}
+
+fn bites_left(game: Game) -> List<Int> { game.smells.map(smell => smell.bites_left) }
+
+test "the slime crawls right over a mushroom on its way to a cake, and leaves it whole" {
+  var game = hall("#.........S.m....k..#")
+  pilot.steer(edit game, _ => Helm {}, it => it.heart().distance_to(it.smells[0].place) < 3.0)
+  expect game.craving()?.lure == :cake and game.meal() is none
+  pilot.steer(edit game, _ => Helm {}, it => it.meal() is not none)
+  expect bites_left(game) == [240, 299]
+}
+
+test "a poke interrupts a meal, even while the slime is still on it, and the rest is eaten later" {
+  var game = hall("#.........Sc........#")
+  expect swim(edit game, north) is [:poked(_)]
+  left = bites_left(game)
+  expect left[0] < 420 and game.heart().distance_to(game.smells[0].place) < 30.0
+  expect run(edit game, Helm {}, 74).is_empty() and bites_left(game) == left
+
+  pilot.steer(edit game, _ => Helm {}, it => it.meal() is not none)
+  expect run(edit game, Helm {}, left[0] - 2).is_empty()
+  expect game.advance(Helm {}) is [:ate(_)] and game.smells.is_empty()
 }
