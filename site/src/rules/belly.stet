@@ -57,6 +57,10 @@ pub fn Belly.advance(
 
 // Makes the skin bulge and the key bounce back, as after a poke.
 pub fn Belly.rebound(edit self, spot: Vector) {
+  // It changes only their speeds.
+  claim identical(@key.pose, old @key.pose) and identical(@slime.heart, old @slime.heart)
+  claim identical(@slime.skin.points, old @slime.skin.points)
+
   var slime = @slime, key = @key
   slime.skin.jolt(spot)
   key.recoil()

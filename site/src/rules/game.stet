@@ -86,6 +86,22 @@ spec fn Game.is_on_anvil(self, position: Int, tooth: Tooth) -> Bool {
 
 spec fn Game.is_over(self, smell: Smell) -> Bool { @heart().distance_to(smell.place) < bite_range }
 
+// A poke is a tick older, until it's too old to matter.
+spec fn aged(last: Poke?) -> Poke? {
+  poke = try last
+  if poke.ticks_ago < flinch_ticks { Poke { ..poke, ticks_ago: poke.ticks_ago + 1 } } else { poke }
+}
+
+// Paddling the tip into the skin is a poke, unless the skin is numb from the last one or is by a
+// keyhole. It turns the slime away from that spot, however the key is facing.
+spec fn Game.poke_landed(self, helm: Helm, last: Poke?) -> Poke? {
+  spot = try @belly.key.skin_at_tip(@belly.slime.skin)
+  is_numb = (last is some(poke) and poke.ticks_ago < numb_ticks)
+    or @locks.any(lock => lock.mouth.distance_to(spot) < numb_range)
+  if helm.stroke != :forward or is_numb { return none }
+  Poke { ticks_ago: 0, spot, away: (@heart() - spot).unit() }
+}
+
 pub fn Game.new(plan: Plan) -> Game {
   claim result.fate is :swallowed and result.teeth == plan.teeth
   claim result.locks.map(lock => lock.teeth) == plan.locks
@@ -160,6 +176,11 @@ pub fn Game.advance(edit self, helm: Helm) -> List<Event> {
 
   // The page saves a win when it hears of it, so it hears of each one, and of no other.
   claim result.any(event => event is :unlocked(_)) == (was_on and @fate is :unlocked(_))
+
+  // A poke is noted on the tick that it lands. Otherwise the last one only gets older.
+  claim if was_on {
+    identical(@last_poke, @poke_landed(helm, aged(old @last_poke)) else aged(old @last_poke))
+  }
 
   // Any other tick that leaves the heart over a drain is the last, even in the middle of a flinch.
   claim if was_on and @fate is not :unlocked(_) {

@@ -1,4 +1,5 @@
 import ./pilot
+import ./swimming { Stroke }
 
 fn corridor() -> Game {
   Game(Plan {
@@ -32,7 +33,7 @@ fn run(edit game: Game, helm: Helm, ticks: Int) -> List<Event> {
 fn heading(game: Game, direction: Vector) -> Helm { Helm.toward(game.pose(), direction) }
 
 // Swims one way until something happens, or for five seconds.
-fn swim(edit game: Game, direction: Vector, stroke: swimming.Stroke = :forward) -> List<Event> {
+fn swim(edit game: Game, direction: Vector, stroke: Stroke = :forward) -> List<Event> {
   for _ in 0..300 {
     helm = heading(game, direction)
     events = game.advance(if helm.stroke == :drift { helm } else { Helm { ..helm, stroke } })
@@ -194,4 +195,55 @@ test "a poke interrupts a meal, even while the slime is still on it, and the res
   pilot.steer(edit game, _ => Helm {}, it => it.meal() is not none)
   expect run(edit game, Helm {}, left[0] - 2).is_empty()
   expect game.advance(Helm {}) is [:ate(_)] and game.smells.is_empty()
+}
+
+test "a slime flinches away from the poked spot, even if the key struck it at a slant" {
+  var game = hall("#.........S.........#")
+  direction = each(north, north * -1.0)
+  pilot.steer(edit game, _ => Helm { stroke: :backward }, it => it.pose().center.x < 504.0 - 40.0)
+  [:poked(spot)] = swim(edit game, direction) else panic("the key pokes the skin")
+  expect game.belly.slime.skin.points.has(spot) and spot.distance_to(game.pose().tip()) < 16.0
+
+  start = game.heart()
+  expect (spot - start).angle_to(game.pose().facing()).abs() > 0.3
+  _ = run(edit game, Helm {}, 20)
+  expect (game.heart() - start).angle_to(start - spot).abs() < 0.01
+}
+
+// The game just before a poke, with the key paddling east.
+fn about_to_poke() -> Game {
+  var game = hall("#.........S.........#")
+  for _ in 0..300 {
+    var next = copy game
+    if next.advance(Helm { stroke: :forward }) is [:poked(_)] { return game }
+    game = next
+  }
+
+  panic("the key never reached the skin")
+}
+
+test "the skin is numb for 32 ticks after a poke, and then a new one starts the flinch afresh" {
+  var game = about_to_poke()
+  age: Size = each(1, 31, 32, 74)
+  game.last_poke = Poke { ticks_ago: age - 1, spot: Vector {}, away: Vector {} }
+  is_felt = game.advance(Helm { stroke: :forward }) is [:poked(_)]
+  expect is_felt == (age >= 32)
+  expect game.last_poke?.ticks_ago == if is_felt { 0 } else { age }
+}
+
+test "a key that reaches the skin isn't poking it unless it's still paddling" {
+  var game = about_to_poke()
+  expect run(edit game, Helm {}, 2).is_empty()
+  expect game.advance(Helm { stroke: each(Stroke.drift, Stroke.backward) }).is_empty()
+  expect game.belly.key.skin_at_tip(game.belly.slime.skin) is not none and game.last_poke is none
+}
+
+test "the skin is numb for 52 pixels round a keyhole, and no further" {
+  var game = about_to_poke()
+  var lockless = copy game
+  [:poked(spot)] = lockless.advance(Helm { stroke: :forward }) else panic("the key pokes the skin")
+
+  (distance, is_felt) = each((51.0, false), (53.0, true))
+  game.locks = [Lock { mouth: spot + east * distance, inward: east, teeth: [:short; 4] }]
+  expect (game.advance(Helm { stroke: :forward }) is [:poked(_)]) == is_felt
 }
