@@ -18,7 +18,7 @@ const crosswise = 0.64
 
 pub type Belly { pub readonly slime: Slime, pub readonly key: Swimmer }
   // The key is always inside the slime.
-  claim @slime.skin.holds(@key.pose)
+  claim @slime.skin.encloses(@key.pose)
 
 pub fn Belly.new(heart: Vector, key_angle: F64) -> Belly {
   slime = Slime(heart)

@@ -69,6 +69,20 @@ test "a key that's crosswise jams the slime in a gap, until it's turned" {
   expect belly.jam(gaps) is none and belly.key.pose.center.x > 430.0
 }
 
+test "a move that would leave the key outside is refused, and changes nothing" {
+  var belly = Belly(start, 0.0)
+  belly.key.velocity = Vector { x: each(120.0, 300.0) }
+  before = copy belly
+  expect not belly.advance(
+    Floor(List.filled(9, Text("..............."))),
+    [],
+    eastward,
+    Helm {},
+    0.0,
+  )
+  expect belly == before
+}
+
 data Struggle { turn: Turn, stroke: Stroke, direction: u8, is_flinching: Bool }
 
 test "however they struggle, the physics keeps the key in without a tick being refused" (

@@ -26,7 +26,8 @@ pub fn Pose.along(self, distance: F64) -> Vector { @center + @facing() * distanc
 pub fn Pose.tip(self) -> Vector { @along(half_length) }
 pub fn Pose.bow(self) -> Vector { @along(-half_length) }
 
-// Points along the spine, so close together that their circles of radius `girth` cover the key.
+// Points along the spine. Their circles of radius `girth` cover the key, but for slivers between
+// them that are under a pixel deep.
 pub fn Pose.beads(self) -> List<Vector> {
   facing = @facing()
   List.filled_by(9, i => @center + facing * (half_spine * F64(i - 4) / 4.0))

@@ -59,14 +59,32 @@ pub fn Skin.surrounds(self, point: Vector) -> Bool {
   is_inside
 }
 
-// Whether the whole key is inside, with no part of it touching the skin.
+// What it means for the whole key to be inside, with no part of it touching the skin. Nine circles
+// along its spine are inside and clear of every edge, and no point of the skin dips between them.
+// It's kept apart from `holds`, so that a slip there isn't made here too.
+pub spec fn Skin.encloses(self, pose: Pose) -> Bool {
+  (back, front) = (pose.along(-half_spine), pose.along(half_spine))
+  (every step in -4..=4 { @encloses_circle(pose.along(half_spine * F64(step) / 4.0)) })
+    and every point in @points { point.distance_to_segment(back, front) >= girth }
+}
+
+spec fn Skin.encloses_circle(self, center: Vector) -> Bool {
+  @surrounds(center) and every i in 0..@points.size {
+    center.distance_to_segment(@points[i], @points[(i + 1) % @points.size]) >= girth
+  }
+}
+
 pub fn Skin.holds(self, pose: Pose) -> Bool {
-  pose.beads().all(bead => @surrounds(bead) and @keeps_clear_of(bead))
+  claim result == @encloses(pose)
+
+  (back, front) = (pose.along(-half_spine), pose.along(half_spine))
+  @points.all(point => point.distance_to_segment(back, front) >= girth)
+    and pose.beads().all(bead => @surrounds(bead) and @keeps_clear_of(bead))
 }
 
 fn Skin.keeps_clear_of(self, bead: Vector) -> Bool {
   for i, from in @points {
-    if bead.distance_to_segment(from, @point(i + 1)) < girth { return false }
+    if not (bead.distance_to_segment(from, @point(i + 1)) >= girth) { return false }
   }
 
   true

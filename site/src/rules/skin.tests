@@ -1,3 +1,5 @@
+import random
+
 const middle = Vector { x: 240.0, y: 240.0 }
 
 fn room() -> Floor { Floor(List.filled(10, Text(".........."))) }
@@ -27,6 +29,68 @@ test "a jagged skin surrounds the points that it winds round" (radii: [u8; 9], x
   skin = Skin { points, surges: [] }
   point = Vector { x: F64(x) + 0.37, y: F64(y) + 0.21 }
   expect skin.surrounds(point) == winds_round(skin, point)
+}
+
+// A round skin about the origin, whose top reaches down in a thin fold to the given point.
+fn folded_to(end: Vector) -> Skin {
+  var points = copy Skin.around(Vector {}).points
+  points[54] = end
+  Skin { points, surges: [] }
+}
+
+const level_key = Pose { center: Vector {}, angle: 0.0 }
+
+test "a fold that cuts across the middle of the key doesn't hold it, though both ends are inside" {
+  skin = folded_to(Vector { x: each(-16.0, -4.0, 0.0, 12.0), y: 40.0 })
+  expect skin.surrounds(level_key.tip()) and skin.surrounds(level_key.bow())
+  expect not skin.holds(level_key)
+}
+
+test "a fold can't nick the key's side anywhere along it" {
+  x = F64(each(-33..=33))
+  expect folded_to(Vector { x, y: -13.1 }).holds(level_key)
+  expect not folded_to(Vector { x, y: -12.9 }).holds(level_key)
+}
+
+test "a skin that has lost a point to a bad sum holds nothing" {
+  expect not folded_to(Vector { x: (-1.0).sqrt(), y: -104.0 }).holds(level_key)
+}
+
+// The model walks round the skin in steps of under half a pixel, in the key's own frame, and finds
+// how close it comes to the spine.
+pub fn clearance(skin: Skin, pose: Pose) -> F64 {
+  (cos, sin) = (pose.angle.cos(), pose.angle.sin())
+  var least = 1e9
+  for i, from in skin.points {
+    to = skin.points[(i + 1) % skin.points.size]
+    steps = (from.distance_to(to) * 2.0).to_int_clamped(0, 10_000) + 1
+    for step in 0..steps {
+      offset = from + (to - from) * (F64(step) / F64(steps)) - pose.center
+      past_end = max((offset.x * cos + offset.y * sin).abs() - 33.0, 0.0)
+      least = min(least, past_end.hypot(offset.y * cos - offset.x * sin))
+    }
+  }
+
+  least
+}
+
+test "a jagged skin holds the key just when it winds round it, and stays 13 pixels from its spine" {
+  var dice = random.new(each(0..4)), held = 0
+  for _ in 0..500 {
+    reach = List.filled_by(24, _ => if dice.below(8) == 0 { 50.0 * dice.float() } else { 90.0 })
+    points = List.filled_by(24, i => Vector.toward(tau * F64(i) / 24.0) * (reach[i] + 5.0))
+    skin = Skin { points, surges: [] }
+    center = Vector.toward(tau * dice.float()) * (150.0 * dice.float() * dice.float())
+    pose = Pose { center, angle: tau * dice.float() }
+
+    // The model's steps can make the clearance seem a little more than it is, and never less.
+    room_left = clearance(skin, pose) - 13.0
+    if 0.0 <= room_left < 0.003 { continue }
+    expect skin.holds(pose) == (winds_round(skin, center) and room_left > 0.0)
+    if skin.holds(pose) { held += 1 }
+  }
+
+  expect held > 25
 }
 
 test "pressed into a corner, the skin stays out of the walls and keeps most of its volume" {
