@@ -192,6 +192,14 @@ pub fn Game.advance(edit self, helm: Helm) -> List<Event> {
     @smells.map(it => it.bites_left) == old @smells.map(it => it.bites_left)
   }
 
+  // The winch turns once in each tick, and it's pressed if the slime is lying on its plate.
+  claim if was_on and old @winch is some(before) {
+    @winch is some(now) and now.is_a_tick_after(before, @belly.slime.skin.surrounds(before.plate))
+  }
+
+  // No wall or gate gives way, unless the winch is fully wound.
+  claim identical(@floor, old @floor) or (@winch is some(winch) and winch.is_open())
+
   var events = List<Event>()
   if @fate is not :swallowed { return events }
 
