@@ -2,6 +2,8 @@ import random
 import ./floor { Cell }
 import ./game { Game }
 import ./pilot
+import ./scent { Scent }
+import ./slime { Slime, crawl_speed }
 import ./swimming { Helm, Stroke, Turn }
 
 fn start(name: Str) -> Game {
@@ -129,6 +131,28 @@ test "a player who mashes the keys never freezes the slime, or gets the key into
       if game.fate is not :swallowed { return }
       expect game.belly.slime.skin.points != before
       expect game.pose().beads().all(bead => game.floor.eject(bead, 13.0) == bead)
+    }
+  }
+}
+
+// Only the heart crawls here, with no key to hold it back.
+test "from all over each dungeon, a slime that follows a smell gets to it, and by a short way" {
+  set_time_limit(120s)
+  plan = all[each(0..all.size)]
+  floor = plan.floor_without_gate()
+  starts = floor.cells().filter(cell => floor.is_open(cell)).chunks(23).map(cells => cells[0])
+  for (_, place) in plan.lures() {
+    scent = Scent(floor, place)
+    for cell in starts {
+      var slime = Slime(cell.center())
+
+      // It takes 94 ticks to crawl across a tile from corner to corner.
+      for _ in 0..100 * scent.trail(floor, cell.center()).size {
+        if slime.heart.distance_to(place) < 30.0 { break }
+        slime.crawl(floor, scent.bearing(floor, slime.heart) * crawl_speed)
+      }
+
+      expect slime.heart.distance_to(place) < 30.0
     }
   }
 }

@@ -64,6 +64,8 @@ pub type Game {
       and lock.is_at_mouth(@belly.key.pose.tip())
       and lock.is_lined_up(@belly.key.pose)
   }
+  // No scent is stale: each has spread over the floor as it is now.
+  claim every smell in @smells { identical(smell.scent, Scent(@floor, smell.place)) }
   // Once the game is over, nothing changes how it ended.
   claim every pub method {
     if old @fate is not :swallowed { identical(self, old self) }

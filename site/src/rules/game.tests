@@ -260,3 +260,44 @@ test "a gate is solid and shuts in a smell until it's right up, and then the sli
   expect gate.all(cell => game.floor.is_open(cell))
   expect run(edit game, Helm {}, 1200) == [:ate(Vector { x: 600.0, y: 120.0 })]
 }
+
+test "the slime goes to the strongest of five smells, whichever that is" {
+  marks = ["m", "O", "c", "h", "k"]
+  (nearest, lure) =
+    each((0, Lure.mushroom), (1, Lure.drain), (2, Lure.cheese), (3, Lure.ham), (4, Lure.cake))
+
+  // One is two tiles to the west, and the others are 28 or more to the east.
+  others = marks.filter(mark => mark != marks[nearest]).join("")
+  open = ".".repeat(38)
+  map: List<Text> = [open, open, "...{marks[nearest]}.S{".".repeat(28)}{others}", open, open]
+  var game = Game(Plan { name: "Test", hint: "", teeth: [:tall; 4], locks: [], map })
+  expect game.craving()?.lure == lure
+  _ = run(edit game, Helm {}, 120)
+  expect game.heart().distance_to(Vector { x: 168.0, y: 120.0 }) < 30.0
+}
+
+test "it's the heart that smells, wherever the key has swum to" {
+  var game = hall("#.........S.........#")
+  pilot.steer(edit game, _ => Helm { stroke: :backward }, it => it.pose().center.x < 504.0 - 40.0)
+  game.smells = hall("#.m.O.c...S...h...k.#").smells
+  expect game.strengths()
+    == [400 * 6 / 14, 450 * 6 / 12, 700 * 6 / 10, 1000 * 6 / 10, 1500 * 6 / 14]
+}
+
+test "the slime goes round a wall to its smell, even though that's away from it at first" {
+  (open, walled) = ("#.........#", "#....#....#")
+  map: List<Text> = [walled, "#.S..#.c..#", walled, walled, walled, open, open, open, open]
+  var game = Game(Plan { name: "Test", hint: "", teeth: [:tall; 4], locks: [], map })
+  pilot.steer(edit game, _ => Helm {}, it => it.meal() is not none)
+  expect game.meal() == 0 and game.seconds() < 15.0
+}
+
+test "a flinch starts at well over twice a crawl, and slows as it wears off" {
+  var game = about_to_poke()
+  expect game.advance(Helm { stroke: :forward }) is [:poked(_)]
+  expect game.belly.key.velocity.x < 0.0
+  _ = run(edit game, Helm {}, 20)
+  expect game.belly.slime.velocity.x < -2.0 * crawl_speed
+  _ = run(edit game, Helm {}, 54)
+  expect -crawl_speed < game.belly.slime.velocity.x < 0.0
+}

@@ -58,7 +58,7 @@ test "a skin that has lost a point to a bad sum holds nothing" {
 
 // The model walks round the skin in steps of under half a pixel, in the key's own frame, and finds
 // how close it comes to the spine.
-pub fn clearance(skin: Skin, pose: Pose) -> F64 {
+fn clearance(skin: Skin, pose: Pose) -> F64 {
   (cos, sin) = (pose.angle.cos(), pose.angle.sin())
   var least = 1e9
   for i, from in skin.points {
