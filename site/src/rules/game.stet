@@ -74,35 +74,7 @@ pub type Game {
   claim every pub method {
     identical(@locks, old @locks) and identical(@anvils, old @anvils)
   }
-  claim every pub method {
-    every i in 0..4 { @teeth[i] == (old @teeth)[i] or @is_on_anvil(i, @teeth[i]) }
-  }
-
-spec fn Game.is_on_anvil(self, position: Int, tooth: Tooth) -> Bool {
-  any anvil in @anvils {
-    anvil.cut.position == position
-      and anvil.cut.tooth == tooth
-      and @pose().touches(anvil.place, touch_range)
-  }
-}
-
-spec fn Game.is_over(self, smell: Smell) -> Bool { @heart().distance_to(smell.place) < bite_range }
-
-// A poke is a tick older, until it's too old to matter.
-spec fn aged(last: Poke?) -> Poke? {
-  poke = try last
-  if poke.ticks_ago < flinch_ticks { Poke { ..poke, ticks_ago: poke.ticks_ago + 1 } } else { poke }
-}
-
-// Paddling the tip into the skin is a poke, unless the skin is numb from the last one or is by a
-// keyhole. It turns the slime away from that spot, however the key is facing.
-spec fn Game.poke_landed(self, helm: Helm, last: Poke?) -> Poke? {
-  spot = try @belly.key.skin_at_tip(@belly.slime.skin)
-  is_numb = (last is some(poke) and poke.ticks_ago < numb_ticks)
-    or @locks.any(lock => lock.mouth.distance_to(spot) < numb_range)
-  if helm.stroke != :forward or is_numb { return none }
-  Poke { ticks_ago: 0, spot, away: (@heart() - spot).unit() }
-}
+  claim every pub method { @is_cut_only_by_anvils(old @teeth) }
 
 pub fn Game.new(plan: Plan) -> Game {
   claim result.fate is :swallowed and result.teeth == plan.teeth
@@ -167,40 +139,33 @@ fn Game.wanted_velocity(self) -> Vector {
   }
 }
 
-// Moves the game on by a tick, and returns what happened.
+// Moves the game on by a tick, and returns what happened. Each step claims its own rule, and the
+// claims here say that no tick skips a step, whatever the player and the slime are doing.
 pub fn Game.advance(edit self, helm: Helm) -> List<Event> {
   spec was_on = old @fate is :swallowed
+  claim if was_on { @ticks == old @ticks + 1 }
+  claim if was_on {
+    @has_noted_poke(helm.stroke == :forward, aged(old @last_poke))
+  }
 
-  // A right key that's lined up in a keyhole is let in on that very tick, whatever is being held.
+  claim if was_on { @has_touched_things(old @gem) }
+  claim if was_on { @has_wound_gate(old @winch, old @floor) }
+
+  // A right key that's lined up in a keyhole is let in on that very tick, even if it's coasting.
   claim if was_on {
     (@fate is :unlocked(_)) == @locks.any(lock => lock.answer(@pose(), @teeth) == :opens)
   }
 
   // The page saves a win when it hears of it, so it hears of each one, and of no other.
-  claim result.any(event => event is :unlocked(_)) == (was_on and @fate is :unlocked(_))
-
-  // A poke is noted on the tick that it lands. Otherwise the last one only gets older.
-  claim if was_on {
-    identical(@last_poke, @poke_landed(helm, aged(old @last_poke)) else aged(old @last_poke))
-  }
+  claim tells_of_win(result) == (was_on and @fate is :unlocked(_))
 
   // Any other tick that leaves the heart over a drain is the last, even in the middle of a flinch.
   claim if was_on and @fate is not :unlocked(_) {
-    (@fate is :drained(_)) == (old @smells).any(smell => smell.lure == :drain and @is_over(smell))
+    (@fate is :drained(_)) == @is_over_drain(old @smells)
   }
 
   // A flinching slime eats nothing.
-  claim if @last_poke is some(poke) and poke.ticks_ago < flinch_ticks {
-    @smells.map(it => it.bites_left) == old @smells.map(it => it.bites_left)
-  }
-
-  // The winch turns once in each tick, and it's pressed if the slime is lying on its plate.
-  claim if was_on and old @winch is some(before) {
-    @winch is some(now) and now.is_a_tick_after(before, @belly.slime.skin.surrounds(before.plate))
-  }
-
-  // No wall or gate gives way, unless the winch is fully wound.
-  claim identical(@floor, old @floor) or (@winch is some(winch) and winch.is_open())
+  claim if @is_flinching() { are_same_but_for_scent(@smells, old @smells) }
 
   var events = List<Event>()
   if @fate is not :swallowed { return events }
@@ -221,8 +186,38 @@ pub fn Game.advance(edit self, helm: Helm) -> List<Event> {
   events
 }
 
+spec fn tells_of_win(events: [Event]) -> Bool { events.any(event => event is :unlocked(_)) }
+
+spec fn Game.is_flinching(self) -> Bool {
+  @last_poke is some(poke) and poke.ticks_ago < flinch_ticks
+}
+
+// A poke is a tick older, until it's too old to matter.
+spec fn aged(last: Poke?) -> Poke? {
+  poke = try last
+  if poke.ticks_ago < flinch_ticks { Poke { ..poke, ticks_ago: poke.ticks_ago + 1 } } else { poke }
+}
+
+// Paddling the tip into the skin is a poke, unless the skin is numb from the last one or is by a
+// keyhole. It turns the slime away from that spot, however the key is facing.
+spec fn Game.has_noted_poke(self, is_paddling: Bool, last: Poke?) -> Bool {
+  is_numb = last is some(poke) and poke.ticks_ago < numb_ticks
+  if is_paddling
+      and not is_numb
+      and @belly.key.skin_at_tip(@belly.slime.skin) is some(spot)
+      and not @locks.any(lock => lock.mouth.distance_to(spot) < numb_range) {
+    identical(@last_poke, some(Poke { ticks_ago: 0, spot, away: (@heart() - spot).unit() }))
+  } else {
+    identical(@last_poke, last)
+  }
+}
+
 fn Game.poke(edit self, edit events: List<Event>) {
   require @fate is :swallowed
+
+  claim @has_noted_poke(true, old @last_poke)
+  claim identical(self, Game { ..old self, last_poke: @last_poke, belly: @belly })
+  claim tells_of_win(events) == old tells_of_win(events)
 
   if @last_poke is some(poke) and poke.ticks_ago < numb_ticks { return }
   spot = @belly.key.skin_at_tip(@belly.slime.skin) else return
@@ -232,12 +227,42 @@ fn Game.poke(edit self, edit events: List<Event>) {
   events.push(:poked(spot))
 }
 
+spec fn Game.is_on_anvil(self, position: Int, tooth: Tooth) -> Bool {
+  any anvil in @anvils {
+    anvil.cut.position == position
+      and anvil.cut.tooth == tooth
+      and @pose().touches(anvil.place, touch_range)
+  }
+}
+
+spec fn Game.is_cut_only_by_anvils(self, before: Teeth) -> Bool {
+  every i in 0..4 { @teeth[i] == before[i] or @is_on_anvil(i, @teeth[i]) }
+}
+
+// If the key is on this anvil, the tooth has its cut, or that of another anvil that the key is on.
+spec fn Game.has_been_cut_by(self, anvil: Anvil) -> Bool {
+  position = anvil.cut.position
+  not @pose().touches(anvil.place, touch_range) or @is_on_anvil(position, @teeth[position])
+}
+
+spec fn Game.has_touched_things(self, gem: Vector?) -> Bool {
+  is_taken = gem is some(place) and @pose().touches(place, touch_range)
+  identical(@gem, if is_taken { none } else { gem })
+    and every anvil in @anvils { @has_been_cut_by(anvil) }
+}
+
 // It's the key that has to touch an anvil or a gem. The slime just slides over them.
 fn Game.touch_things(edit self, edit events: List<Event>) {
   require @fate is :swallowed
 
+  claim @has_touched_things(old @gem) and @is_cut_only_by_anvils(old @teeth)
+  claim identical(self, Game { ..old self, teeth: @teeth, gem: @gem })
+  claim tells_of_win(events) == old tells_of_win(events)
+
   pose = @pose()
-  for anvil in @anvils {
+  for at, anvil in @anvils {
+    invariant every done in @anvils[..at] { @has_been_cut_by(done) }
+
     if pose.touches(anvil.place, touch_range) and @teeth[anvil.cut.position] != anvil.cut.tooth {
       @teeth[anvil.cut.position] = anvil.cut.tooth
       events.push(:recut(anvil))
@@ -250,7 +275,25 @@ fn Game.touch_things(edit self, edit events: List<Event>) {
   }
 }
 
+// The winch has turned once, and is pressed if the slime is lying on its plate. No wall or gate
+// has given way, unless the winch is fully wound.
+spec fn Game.has_wound_gate(self, winch: Winch?, floor: Floor) -> Bool {
+  before = winch else return @winch is none and identical(@floor, floor)
+  @winch is some(now)
+    and now.is_a_tick_after(before, @belly.slime.skin.surrounds(before.plate))
+    and (now.is_open() or identical(@floor, floor))
+}
+
+spec fn are_same_but_for_scent(now: [Smell], before: [Smell]) -> Bool {
+  now.size == before.size
+    and every i, smell in before { identical(now[i], Smell { ..smell, scent: now[i].scent }) }
+}
+
 fn Game.wind_gate(edit self, edit events: List<Event>) {
+  claim @has_wound_gate(old @winch, old @floor) and are_same_but_for_scent(@smells, old @smells)
+  claim identical(self, Game { ..old self, winch: @winch, floor: @floor, smells: @smells })
+  claim tells_of_win(events) == old tells_of_win(events)
+
   edit winch = @winch else return
   was_open = winch.is_open()
   winch.turn(@belly.slime.skin.surrounds(winch.plate))
@@ -268,6 +311,9 @@ fn Game.try_locks(edit self, edit events: List<Event>) {
   // The right key is never turned away.
   claim (@fate is :unlocked(_))
     == old @locks.any(lock => lock.answer(@belly.key.pose, @teeth) == :opens)
+  claim identical(self, Game { ..old self, fate: @fate, last_rebuff: @last_rebuff })
+  claim @fate is not :drained(_)
+  claim tells_of_win(events) == (old tells_of_win(events) or @fate is :unlocked(_))
 
   if @locks.first_where(lock => lock.answer(@belly.key.pose, @teeth) == :opens) is some(lock) {
     @fate = :unlocked(lock)
@@ -289,9 +335,20 @@ pub fn Game.rebuff(self) -> Rebuff? {
   if @ticks - rebuff.tick < rattle_ticks { rebuff } else { none }
 }
 
+spec fn Game.is_over(self, smell: Smell) -> Bool { @heart().distance_to(smell.place) < bite_range }
+
+spec fn Game.is_over_drain(self, smells: [Smell]) -> Bool {
+  any i in 0..smells.size { smells[i].lure == :drain and @is_over(smells[i]) }
+}
+
 // The slime eats only what it came for, but it falls down any drain.
 fn Game.feed(edit self, edit events: List<Event>) {
   require @fate is :swallowed
+
+  claim (@fate is :drained(_)) == @is_over_drain(old @smells)
+  claim if @is_flinching() { identical(@smells, old @smells) }
+  claim identical(self, Game { ..old self, fate: @fate, smells: @smells })
+  claim @fate is not :unlocked(_) and tells_of_win(events) == old tells_of_win(events)
 
   // It takes one bite of the smell that it's following, once it's there, and touches no other.
   spec before = old @smells
