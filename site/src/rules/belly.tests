@@ -50,6 +50,14 @@ test "the currents roll forward down the middle, and back along the sides" {
   expect belly.slime.current_at(belly.slime.heart + Vector { y: 90.0 }).x < crawl_speed * 0.5
 }
 
+test "the currents spread out at the front of the slime, and gather in at the back" {
+  way = Vector.toward(each(0.0, 90.0, 215.0).to_radians())
+  slime = Slime { ..Slime(start), velocity: way * crawl_speed }
+  outward = way.across() * each(-1.0, 1.0)
+  expect slime.current_at(start + way * 50.0 + outward * 50.0).dot(outward) > 0.1
+  expect slime.current_at(start - way * 50.0 + outward * 50.0).dot(outward) < -0.1
+}
+
 test "a key that's roughly lined up slips through a gap, by either end" {
   var belly = Belly(start, each(0.0, 0.6, -0.6, pi, pi + 0.6))
   run(edit belly, eastward, Helm {}, 560)
@@ -67,6 +75,30 @@ test "a key that's crosswise jams the slime in a gap, until it's turned" {
   run(edit belly, eastward, Helm { turn: each(Turn.left, Turn.right) }, 28)
   run(edit belly, eastward, Helm {}, 200)
   expect belly.jam(gaps) is none and belly.key.pose.center.x > 430.0
+}
+
+// Four rooms, each with a gap to the one in the middle, whose own middle is at (552, 552).
+fn crossroads() -> Floor {
+  (rooms, doors) = (".......#.......#.......", ".......................")
+  band: List<Text> = [rooms, rooms, rooms, doors, rooms, rooms, rooms]
+  wall: List<Text> = ["###########.###########"]
+  Floor(band + wall + band + wall + band)
+}
+
+test "in a gap that runs any way, a key jams at 60 degrees from its line, and slips through at 35" {
+  floor = crossroads()
+  way = Vector.toward(each(0.0, 90.0, 180.0, 270.0).to_radians())
+  (degrees, is_jammed) = each((60.0, true), (-60.0, true), (35.0, false), (-35.0, false))
+  doorway = Vector { x: 552.0, y: 552.0 } + way * 192.0
+  gaps = floor.gaps()
+  var belly = Belly(doorway - way * 190.0, way.angle() + degrees.to_radians())
+  for tick in 0..700 {
+    expect belly.advance(floor, gaps, way * crawl_speed, Helm {}, F64(tick) / 60.0)
+    if (belly.key.pose.center - doorway).dot(way) > 100.0 { break }
+  }
+
+  expect belly.jam(gaps)?.center == if is_jammed { doorway } else { none }
+  expect ((belly.key.pose.center - doorway).dot(way) < 0.0) == is_jammed
 }
 
 test "a move that would leave the key outside is refused, and changes nothing" {

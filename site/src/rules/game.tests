@@ -329,3 +329,18 @@ test "a flinch starts at well over twice a crawl, and slows as it wears off" {
   _ = run(edit game, Helm {}, 54)
   expect -crawl_speed < game.belly.slime.velocity.x < 0.0
 }
+
+test "a jam is announced once, and the clock goes on during it" {
+  (rooms, doors) = ("#......#........#", "#..S.........k..#")
+  map: List<Text> = [rooms, rooms, rooms, doors, rooms, rooms, rooms]
+  var game = Game(Plan { name: "Test", hint: "", teeth: [:tall; 4], locks: [], map })
+  game.belly = Belly(game.heart(), north.angle())
+  expect run(edit game, Helm {}, 600) == [:jammed(game.gaps[0])] and game.ticks == 600
+}
+
+test "a lock rattles for a second after it has refused the key" {
+  var game = at_lock([:short; 4])
+  expect swim(edit game, north) is [:refused(_)]
+  expect run(edit game, Helm { stroke: :backward }, 59).is_empty() and game.rebuff() is not none
+  expect run(edit game, Helm {}, 1).is_empty() and game.rebuff() is none
+}
