@@ -1,4 +1,4 @@
-import test_tabs { role, wait }
+import test_tabs { BrowserTab, role, wait }
 import ./rules/dungeons
 import ./rules/game { Game }
 import ./rules/swimming { Helm }
@@ -17,6 +17,14 @@ test "the sign by the door and the badge in the bar both show tall, short, middl
   expect tab.is_visible(role(:img, "Your teeth: tall, short, middle, tall"))
 }
 
+// These points are on the first and the last tooth, which are both tall.
+fn is_key_drawn_as_in(tab: BrowserTab, game: Game) -> Bool {
+  [3.0, 31.5].all(along => {
+    point = game.pose().along(along) + game.pose().facing().across() * 7.5
+    color_in_pantry(tab, point.x, point.y) == coral
+  })
+}
+
 test "the key is drawn where the rules have it, with its own teeth" {
   tab = first_dungeon()
   hold(tab, "right", 500ms)
@@ -24,11 +32,18 @@ test "the key is drawn where the rules have it, with its own teeth" {
   var game = Game(dungeons.all[0])
   for _ in 0..30 { _ = game.advance(Helm { turn: :right }) }
 
-  // These points are on the first and the last tooth, which are both tall.
-  for along in [3.0, 31.5] {
-    point = game.pose().along(along) + game.pose().facing().across() * 7.5
-    expect color_in_pantry(tab, point.x, point.y) == coral
-  }
+  expect is_key_drawn_as_in(tab, game)
+}
+
+test "opposite controls cancel out, so the key only drifts" {
+  tab = first_dungeon()
+  for key in ["left", "right", "up", "down"] { tab.key_down(key) }
+
+  wait(500ms)
+  var game = Game(dungeons.all[0])
+  for _ in 0..30 { _ = game.advance(Helm {}) }
+
+  expect is_key_drawn_as_in(tab, game)
 }
 
 test "the next dungeon has its own floor, where the first has solid rock" {
