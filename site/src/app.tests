@@ -151,6 +151,16 @@ test "a pointer that has been lifted doesn't steer" {
   expect clock(tab) == "2.0 s" and picture(tab) == "The slime is heading for the cheese"
 }
 
+test "a finger that's held on the dungeon still steers after another has brushed it" {
+  tab = phone()
+  tab.tap("Play")
+  tab.finger_down(canvas, 380.0, 270.0)
+  tab.finger_down(canvas, 20.0, 400.0, finger: 2)
+  tab.finger_up(finger: 2)
+  wait(1200ms)
+  expect picture(tab) == "The slime is flinching"
+}
+
 test "on a phone everything fits, two pads can be held at once, and a canceled touch lets go" {
   tab = phone()
   expect not tab.overflows_horizontally(css("html"))
