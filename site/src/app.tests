@@ -161,6 +161,23 @@ test "a finger that's held on the dungeon still steers after another has brushed
   expect picture(tab) == "The slime is flinching"
 }
 
+// The key faces east, so only a finger to the east makes it poke the slime this soon.
+test "whichever of three fingers is left on the dungeon steers, toward where it has slid to" {
+  set_time_limit(120s)
+  tab = phone()
+  tab.tap("Play")
+  (first, second, kept) = each((1, 2, 3), (2, 1, 3), (1, 3, 2), (3, 1, 2), (2, 3, 1), (3, 2, 1))
+  for finger in 1..=3 {
+    tab.finger_down(canvas, 10.0, 100.0 * F64(finger), finger: finger)
+  }
+
+  tab.finger_move(canvas, 380.0, 270.0, finger: kept)
+  for finger in [first, second] { tab.finger_up(finger: finger) }
+
+  wait(1200ms)
+  expect picture(tab) == "The slime is flinching"
+}
+
 test "on a phone everything fits, two pads can be held at once, and a canceled touch lets go" {
   tab = phone()
   expect not tab.overflows_horizontally(css("html"))
