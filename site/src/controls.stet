@@ -20,25 +20,30 @@ var held = Map<Text, Control>()
 // A pointer that's held down on the dungeon, and the pixel that it's at.
 pub data Pointer { id: Int, pixel: Vector }
 
-pub var pointer: Pointer? = none
+// These are in the order that they went down, and the newest one steers.
+var pointers: List<Pointer> = []
+
+pub live pointer: Pointer? = @pointers.last()
 
 pub fn hold(holder: Str, control: Control) { @held[holder] = control }
 pub fn release(holder: Str) { _ = @held.swap_remove(holder) }
 pub fn is_held(control: Control) -> Bool { @held.any((_, other) => other == control) }
 
-pub fn press_pointer(id: Int, pixel: Vector) { @pointer = Pointer { id, pixel } }
+pub fn press_pointer(id: Int, pixel: Vector) {
+  lift_pointer(id)
+  @pointers.push(Pointer { id, pixel })
+}
 
 pub fn move_pointer(id: Int, pixel: Vector) {
-  if @pointer?.id == id { press_pointer(id, pixel) }
+  index = @pointers.find_where(it => it.id == id) else return
+  @pointers[index].pixel = pixel
 }
 
-pub fn lift_pointer(id: Int) {
-  if @pointer?.id == id { @pointer = none }
-}
+pub fn lift_pointer(id: Int) { @pointers.retain(it => it.id != id) }
 
 pub fn release_all() {
   @held = Map()
-  @pointer = none
+  @pointers = []
 }
 
 // `aim` is the place in the dungeon that the pointer is held on. The key swims there, unless it's
