@@ -330,12 +330,25 @@ test "a flinch starts at well over twice a crawl, and slows as it wears off" {
   expect -crawl_speed < game.belly.slime.velocity.x < 0.0
 }
 
-test "a jam is announced once, and the clock goes on during it" {
+// The slime has to go east through a gap, whose middle is at (360, 168).
+fn two_rooms() -> Game {
   (rooms, doors) = ("#......#........#", "#..S.........k..#")
   map: List<Text> = [rooms, rooms, rooms, doors, rooms, rooms, rooms]
-  var game = Game(Plan { name: "Test", hint: "", teeth: [:tall; 4], locks: [], map })
+  Game(Plan { name: "Test", hint: "", teeth: [:tall; 4], locks: [], map })
+}
+
+test "a jam is announced once, and the clock goes on during it" {
+  var game = two_rooms()
   game.belly = Belly(game.heart(), north.angle())
   expect run(edit game, Helm {}, 600) == [:jammed(game.gaps[0])] and game.ticks == 600
+}
+
+test "a jam is announced once even if the key is trailing, and jerks the slime back" {
+  var game = two_rooms()
+  events = run(edit game, Helm { stroke: :backward }, 290)
+    + run(edit game, Helm { turn: :right }, 28)
+    + run(edit game, Helm {}, 300)
+  expect events == [:jammed(game.gaps[0])]
 }
 
 test "a lock rattles for a second after it has refused the key" {
