@@ -1,5 +1,6 @@
+import random
 import ./pilot
-import ./swimming { Stroke }
+import ./swimming { Stroke, Turn }
 
 fn corridor() -> Game {
   Game(Plan {
@@ -349,6 +350,38 @@ test "a jam is announced once even if the key is trailing, and jerks the slime b
     + run(edit game, Helm { turn: :right }, 28)
     + run(edit game, Helm {}, 300)
   expect events == [:jammed(game.gaps[0])]
+}
+
+// The key's slant from the gap's line, in degrees. It's crosswise from about 50.
+fn slant(game: Game) -> F64 { game.pose().angle.cos().abs().acos().to_degrees() }
+
+fn straddles_the_wall(game: Game) -> Bool {
+  (game.heart().x - 360.0) * (game.pose().center.x - 360.0) < 0.0
+}
+
+test "however the player struggles, a jam lasts until the key turns or the slime comes back" {
+  set_time_limit(120s)
+  var dice = random.new(each(0..4)), jams = 0
+  for _ in 0..5 {
+    var game = two_rooms()
+    while game.seconds() < 15.0 {
+      helm = Helm { turn: Turn.all[dice.below(3)], stroke: Stroke.all[dice.below(3)] }
+      for _ in 0..dice.below(60) {
+        was_jammed = game.jam() is not none
+        is_announced = game.advance(helm).any(event => event is :jammed(_))
+        is_jammed = game.jam() is not none
+        expect is_announced == (is_jammed and not was_jammed)
+        if was_jammed and slant(game) > 51.0 and straddles_the_wall(game) { expect is_jammed }
+        if slant(game) < 49.0 or game.heart().distance_to(game.gaps[0].center) > 110.0 {
+          expect not is_jammed
+        }
+
+        if is_announced { jams += 1 }
+      }
+    }
+  }
+
+  expect jams >= 3
 }
 
 test "a lock rattles for a second after it has refused the key" {
