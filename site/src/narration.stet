@@ -18,7 +18,7 @@ pub fn pattern(teeth: Teeth) -> Text { teeth.map(tooth => tooth.name).join(", ")
 pub fn advice(game: Game) -> Str? {
   if game.fate is not :swallowed { return none }
   if game.rebuff() is some(rebuff) { return complaint(rebuff.reason) }
-  if game.jam() is some(gap) {
+  if game.jam is some(gap) {
     if game.winch is some(winch) and winch.plate == gap.center {
       if winch.is_open() { return "The gate is up! Turn to slip free." }
       return "Jammed on the plate. Hold still while the gate rises."

@@ -13,7 +13,7 @@ test "the wrong door says that the teeth are wrong" {
 
 test "on the plate, the advice is to hold still, and then to slip free" {
   var game = Game(dungeons.all[4])
-  pilot.steer(edit game, it => pilot.lie_crosswise(it), it => it.jam() is not none)
+  pilot.steer(edit game, it => pilot.lie_crosswise(it), it => it.jam is not none)
   expect advice(game) == "Jammed on the plate. Hold still while the gate rises."
 
   pilot.steer(edit game, _ => Helm {}, it => it.winch?.is_open() == true)

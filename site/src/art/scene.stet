@@ -150,7 +150,7 @@ fn Scene.draw_slime(self, pen: Pen, game: Game) {
 fn mood_in(game: Game) -> Mood {
   if game.ticks == 0 { return :asleep }
   if game.fate is not :swallowed { return :surprised }
-  if game.jam() is not none { return :straining }
+  if game.jam is not none { return :straining }
   if game.urge() is :flee(_) { return :tickled }
   if game.meal() is none { :calm } else { :chewing }
 }

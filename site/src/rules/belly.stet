@@ -77,9 +77,14 @@ fn Belly.accept(edit self, take slime: Slime, take key: Swimmer) -> Bool {
 pub fn Belly.jam(self, gaps: [Gap]) -> Gap? {
   pose = @key.pose
   gap = try gap_in_use(gaps, @slime, pose)
-  is_heart_through = (@slime.heart - gap.center).dot(pose.center - gap.center) < 0.0
   is_straining = pose.center.distance_to(@slime.heart) > wedged_length - 4.0
-  if wedges(pose, gap) and is_heart_through and is_straining { gap } else { none }
+  if @is_caught_in(gap) and wedges(pose, gap) and is_straining { gap } else { none }
+}
+
+// The heart has gone through the gap, and the key can't follow without turning.
+pub fn Belly.is_caught_in(self, gap: Gap) -> Bool {
+  is_heart_through = (@slime.heart - gap.center).dot(@key.pose.center - gap.center) < 0.0
+  is_heart_through and is_crosswise(@key.pose, gap)
 }
 
 // The gap that the slime is pouring through, if the key is near it too.

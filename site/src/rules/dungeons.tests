@@ -114,7 +114,7 @@ test "a slime that only crawls over the plate leaves the gate shut, and never sm
 test "jamming the slime on the plate opens the gate, and then it smells the ham" {
   var game = start("The Winch")
   pilot.open_gate(edit game)
-  expect game.jam() is not none and game.urge() == :follow(2)
+  expect game.jam is not none and game.urge() == :follow(2)
   pilot.finish(edit game)
   expect game.fate is :unlocked(_)
 }

@@ -54,6 +54,8 @@ pub type Game {
   pub readonly teeth: Teeth,
   pub readonly fate: Fate = :swallowed,
   pub readonly ticks: Int = 0,
+  // The gap that the key is stuck in.
+  pub readonly jam: Gap? = none,
   pub readonly last_poke: Poke? = none,
   pub readonly last_rebuff: Rebuff? = none,
 }
@@ -104,7 +106,6 @@ pub fn Game.new(plan: Plan) -> Game {
 pub fn Game.pose(self) -> Pose { @belly.key.pose }
 pub fn Game.heart(self) -> Vector { @belly.slime.heart }
 pub fn Game.seconds(self) -> F64 { F64(@ticks) / F64(ticks_per_second) }
-pub fn Game.jam(self) -> Gap? { @belly.jam(@gaps) }
 
 // How strong each smell is where the slime is.
 pub fn Game.strengths(self) -> List<Size> {
@@ -172,12 +173,10 @@ pub fn Game.advance(edit self, helm: Helm) -> List<Event> {
 
   @ticks += 1
   if edit @last_poke is some(poke) and poke.ticks_ago < flinch_ticks { poke.ticks_ago += 1 }
-  was_jammed = @jam() is not none
 
   // If the belly refuses a tick, the slime and the key just stay where they were.
   _ = @belly.advance(@floor, @gaps, @wanted_velocity(), helm, @seconds())
-  if not was_jammed and @jam() is some(gap) { events.push(:jammed(gap)) }
-
+  @note_jam(edit events)
   if helm.stroke == :forward { @poke(edit events) }
   @touch_things(edit events)
   @wind_gate(edit events)
@@ -187,6 +186,18 @@ pub fn Game.advance(edit self, helm: Helm) -> List<Event> {
 }
 
 spec fn tells_of_win(events: [Event]) -> Bool { events.any(event => event is :unlocked(_)) }
+
+// A jammed slime bounces, so a jam begins when it strains and goes on while the key is caught.
+fn Game.note_jam(edit self, edit events: List<Event>) {
+  require @fate is :swallowed
+
+  claim identical(self, Game { ..old self, jam: @jam })
+  claim tells_of_win(events) == old tells_of_win(events)
+
+  if @jam is some(gap) and @belly.is_caught_in(gap) { return }
+  @jam = @belly.jam(@gaps)
+  if @jam is some(gap) { events.push(:jammed(gap)) }
+}
 
 spec fn Game.is_flinching(self) -> Bool {
   @last_poke is some(poke) and poke.ticks_ago < flinch_ticks

@@ -362,14 +362,15 @@ fn straddles_the_wall(game: Game) -> Bool {
 test "however the player struggles, a jam lasts until the key turns or the slime comes back" {
   set_time_limit(120s)
   var dice = random.new(each(0..4)), jams = 0
-  for _ in 0..5 {
+  for _ in 0..10 {
     var game = two_rooms()
+    pilot.steer(edit game, _ => Helm { stroke: :backward }, it => it.heart().x > 330.0)
     while game.seconds() < 15.0 {
       helm = Helm { turn: Turn.all[dice.below(3)], stroke: Stroke.all[dice.below(3)] }
       for _ in 0..dice.below(60) {
-        was_jammed = game.jam() is not none
+        was_jammed = game.jam is not none
         is_announced = game.advance(helm).any(event => event is :jammed(_))
-        is_jammed = game.jam() is not none
+        is_jammed = game.jam is not none
         expect is_announced == (is_jammed and not was_jammed)
         if was_jammed and slant(game) > 51.0 and straddles_the_wall(game) { expect is_jammed }
         if slant(game) < 49.0 or game.heart().distance_to(game.gaps[0].center) > 110.0 {

@@ -26,7 +26,7 @@ pub fn open_gate(edit game: Game) {
 
 // Pokes the slime from behind, to drive it along a scent.
 pub fn herd(game: Game, way: Scent) -> Helm {
-  if game.jam() is not none { return ride(game) }
+  if game.jam is not none { return ride(game) }
   backward = way.bearing(game.floor, game.heart()) * -1.0
   aim_at(game, game.heart() + backward * 105.0)
 }
