@@ -195,6 +195,14 @@ test "on a phone everything fits, two pads can be held at once, and a canceled t
   expect tab.count(css(".pads .held")) == 0
 }
 
+test "on the narrowest phone, the pad for paddling is all on the screen" {
+  tab = phone()
+  tab.resize(320, 560)
+  tab.tap("Play")
+  pad = tab.bounding_box("Paddle")
+  expect pad.x + pad.width <= 320.0
+}
+
 test "M mutes the sound, which stays muted after a reload until it's switched back on" {
   tab = first_dungeon()
   tab.press("m")
