@@ -203,6 +203,26 @@ test "on the narrowest phone, the pad for paddling is all on the screen" {
   expect pad.x + pad.width <= 320.0
 }
 
+test "on any touch screen, each of a dungeon's buttons is in sight, and clear of the others" {
+  set_time_limit(120s)
+  tab = phone()
+  tab.tap(css(".dungeons .name", text: "The Locksmith's Floor"))
+  for narrow in [320, 344, 360, 412, 768] {
+    for (width, height) in [(narrow, narrow * 7 / 4), (narrow * 7 / 4, narrow)] {
+      tab.resize(width, height)
+      expect not tab.overflows_horizontally(css("html"))
+      boxes = tab.bounding_boxes(css("button"))
+      for box in boxes {
+        expect 0.0 <= box.x and box.x + box.width <= F64(width)
+        expect 0.0 <= box.y and box.y + box.height <= F64(height)
+        expect boxes.count(other => other.overlaps(box)) == 1
+      }
+
+      expect tab.bounding_boxes(css(".pads button")).all(pad => min(pad.width, pad.height) >= 44.0)
+    }
+  }
+}
+
 test "M mutes the sound, which stays muted after a reload until it's switched back on" {
   tab = first_dungeon()
   tab.press("m")
