@@ -4,7 +4,7 @@ import ./rules/game { Game }
 import ./rules/pilot
 import ./rules/scent { Scent }
 import ./rules/swimming { Helm }
-import ./visitor { dock_in_the_pantry, first_dungeon }
+import ./visitor { dock_in_the_pantry, first_dungeon, title_screen }
 
 with test_tabs
 
@@ -23,6 +23,15 @@ test "a win keeps what another tab has saved since this one began" {
   dock_in_the_pantry(tab)
   tab.click("All dungeons")
   expect tab.texts(css(".best")) == ["8.9 s", "33.3 s"] and tab.is_visible("5 of 24 medals")
+}
+
+test "a saved time that's absurdly long doesn't take its dungeon off the title screen" {
+  tab = title_screen()
+  record = `{"ticks":9223372036854775807,"has_gem":true}`
+  tab.store(:local, "records", `{"by_name":{"The Pantry":` + record + `}}`)
+  tab.reload()
+  expect tab.count(css(".dungeons button")) == 8
+  expect tab.texts(css(".best")) == ["153722867280912930.1 s"]
 }
 
 fn keys_for(helm: Helm) -> List<Text> {
