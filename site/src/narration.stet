@@ -4,6 +4,9 @@ import ./rules/key { Teeth }
 import ./rules/lock { Refusal }
 import ./rules/urge { ticks_per_second }
 
+// Some of the numbers here come from the browser's storage, which may hold anything.
+must only panic explicitly
+
 // A time in seconds, rounded down to a tenth.
 pub fn clock(ticks: Int) -> Text {
   tenths = ticks * 10 / ticks_per_second
