@@ -9,8 +9,8 @@ must only panic explicitly
 
 // A time in seconds, rounded down to a tenth.
 pub fn clock(ticks: Int) -> Text {
-  tenths = ticks * 10 / ticks_per_second
-  "{tenths / 10}.{tenths % 10} s"
+  tenths = ticks % ticks_per_second * 10 / ticks_per_second
+  "{ticks / ticks_per_second}.{tenths} s"
 }
 
 expect clock(0) == "0.0 s" and clock(59) == "0.9 s" and clock(3666) == "61.1 s"
