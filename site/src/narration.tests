@@ -1,6 +1,7 @@
 import ./rules/dungeons
 import ./rules/pilot
 import ./rules/swimming { Helm }
+import ./rules/vector { Vector }
 
 test "the wrong door says that the teeth are wrong" {
   var game = Game(dungeons.all[3])
@@ -9,6 +10,19 @@ test "the wrong door says that the teeth are wrong" {
 
   pilot.steer(edit game, it => pilot.dock(it, it.locks[0]), it => it.rebuff() is not none)
   expect advice(game) == "Wrong teeth for this lock."
+}
+
+test "the right key at a slant is told to straighten up" {
+  var game = Game(dungeons.all[0])
+  lock = game.locks[0]
+  pilot.steer(edit game, _ => Helm {}, it => it.seconds() > 10.0)
+  pilot.steer(
+    edit game,
+    it => pilot.aim_at(it, it.heart() - Vector { x: 40.0 }),
+    it => it.pose().center.x < lock.mouth.x - 35.0,
+  )
+  pilot.steer(edit game, it => pilot.aim_at(it, lock.mouth), it => it.rebuff() is not none)
+  expect advice(game) == "Too slanted. Straighten up."
 }
 
 test "on the plate, the advice is to hold still, and then to slip free" {

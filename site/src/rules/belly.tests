@@ -58,6 +58,29 @@ test "the currents spread out at the front of the slime, and gather in at the ba
   expect slime.current_at(start - way * 50.0 + outward * 50.0).dot(outward) < -0.1
 }
 
+test "an eddy turns a key that lies across the currents, by carrying its inner end forward" {
+  way = Vector.toward(each(0.0, 90.0, 215.0).to_radians())
+  slime = Slime { ..Slime(start), velocity: way * crawl_speed }
+  outward = way.across() * each(-1.0, 1.0)
+  var key = Swimmer { pose: Pose { center: start + outward * 50.0, angle: outward.angle() } }
+  key.swim(Helm {}, slime)
+
+  // The bow is the inner end. This much in a tick is from 10 to 25 degrees a second.
+  expect 0.003 < (key.pose.bow() - key.pose.tip()).unit().dot(way) < 0.007
+}
+
+test "a wall steers a slime that's crawling along it out into the room, and doesn't slow it" {
+  (y, outward) = each((70.0, 1.0), (362.0, -1.0))
+  var beside = Slime(Vector { x: 120.0, y }), clear = Slime(Vector { x: 120.0, y: 216.0 })
+  for _ in 0..120 {
+    beside.crawl(two_rooms(), eastward)
+    clear.crawl(two_rooms(), eastward)
+  }
+
+  expect 20.0 < (beside.heart.y - y) * outward < 30.0 and clear.heart.y == 216.0
+  expect beside.heart.x.is_near(clear.heart.x, 0.001)
+}
+
 test "a key that's roughly lined up slips through a gap, by either end" {
   var belly = Belly(start, each(0.0, 0.6, -0.6, pi, pi + 0.6))
   run(edit belly, eastward, Helm {}, 560)
