@@ -35,6 +35,11 @@ pub fn Records.add_win(edit self, name: Str, win: Record) {
       and (now.has_gem or not before.has_gem)
   }
 
+  // A win earns nothing in any other dungeon.
+  claim every other: Text {
+    if other != name { @by_name.get(other) == (old @by_name).get(other) }
+  }
+
   best = @by_name.get(name) else win
   @by_name[name] = Record {
     ticks: min(best.ticks, win.ticks),
