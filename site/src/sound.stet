@@ -23,6 +23,8 @@ var audio: AudioContext? = none
 pub fn toggle() { @muting.set(not @is_muted) }
 
 pub fn play(event: Event) {
+  claim if old @is_muted { ring never called }
+
   if @is_muted { return }
   if @audio is none and window.supports("AudioContext") { @audio = AudioContext() }
   context = @audio else return
