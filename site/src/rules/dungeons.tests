@@ -15,6 +15,16 @@ test "the slime starts clear of the walls" {
   expect game.belly.slime.skin.points.all(point => game.floor.is_open(Cell.at(point)))
 }
 
+test "no two dungeons have the same name, or they'd share their medals" {
+  expect Set.of(all.map(plan => plan.name)).size == all.size
+}
+
+// A game finds its gaps once, with the gate shut.
+test "no gate makes or removes a gap as it opens" {
+  plan = all[each(0..all.size)]
+  expect plan.floor().gaps() == plan.floor_without_gate().gaps()
+}
+
 test "in every dungeon, a key that only rides along goes down a drain" {
   var game = Game(all[each(0..all.size)])
   pilot.steer(edit game, it => pilot.ride(it), _ => false)
