@@ -1,5 +1,5 @@
-import test_tabs { wait }
-import ./visitor { clock, first_dungeon, picture }
+import test_tabs { BrowserTab, css, wait }
+import ./visitor { clock, first_dungeon, is_key_drawn_as_in, phone, picture }
 
 with test_tabs
 
@@ -38,4 +38,104 @@ test "leaving the tab lets go of a key, even if the game was paused already" {
   tab.click("Carry on")
   wait(1100ms)
   expect clock(tab) == "1.2 s" and picture(tab) == "The slime is heading for the cheese"
+}
+
+test "a pad that's held through a pause still steers, unless its finger goes meanwhile" {
+  tab = phone()
+  tab.tap("Play")
+  tab.finger_down("Paddle", 20.0, 20.0)
+  tab.press("p")
+  finger = each("stays", "lifts", "is canceled")
+  if finger == "lifts" { tab.finger_up() }
+  if finger == "is canceled" { tab.cancel_touch() }
+  tab.press("p")
+  wait(1200ms)
+  expect (picture(tab) == "The slime is flinching") == (finger == "stays")
+}
+
+test "a pad that's let go on the title screen isn't held in the next dungeon" {
+  tab = phone()
+  tab.tap("Play")
+  tab.finger_down("Paddle", 20.0, 20.0)
+  expect tab.count(css(".pads .held")) == 1
+  tab.press_in("All dungeons", "enter")
+  tab.finger_up()
+  tab.tap("Play")
+  expect tab.count(css(".pads .held")) == 0
+}
+
+// W is here so that two keys can hold the same control.
+type Key = left | right | up | down | w
+type Step = toggle(Key) | pause | resume | leave_tab | start_over | visit_title(toggling: Key)
+type WayOut = p | escape | enter
+
+// `counted` has the keys that are down, and were pressed since the player last left the window.
+data Hands { down: Set<Key> = Set(), counted: Set<Key> = Set() }
+
+fn Hands.toggle(edit self, tab: BrowserTab, key: Key) {
+  if @down.has(key) {
+    tab.key_up(key.name)
+    @down.swap_remove(key)
+    @counted.swap_remove(key)
+  } else {
+    tab.key_down(key.name)
+    @down.add(key)
+    @counted.add(key)
+  }
+}
+
+fn Hands.helm(self) -> Helm {
+  (left, right) = (@counted.has(:left), @counted.has(:right))
+  (ahead, astern) = (@counted.has(:up) or @counted.has(:w), @counted.has(:down))
+  Helm {
+    turn: if left == right { :straight } else if left { :left } else { :right },
+    stroke: if ahead == astern { :drift } else if ahead { :forward } else { :backward },
+  }
+}
+
+fn be_paused(tab: BrowserTab) {
+  if tab.is_visible("Wake the slime") { tab.click("Wake the slime") }
+  if not tab.is_visible("Paused") { tab.click("Pause") }
+}
+
+// The steps take no time, so play always resumes at the dungeon's first tick.
+test "whatever came before, nothing moves in a pause, and then exactly the keys that are held steer" (
+  steps: [Step; 8],
+  toggled_in_pause: [Key; 2],
+  way_out: WayOut,
+) {
+  set_time_limit(120s)
+  tab = first_dungeon()
+  var hands = Hands {}
+  for step in steps {
+    match step {
+      :toggle(key) => hands.toggle(tab, key)
+      :pause => be_paused(tab)
+      :resume => if tab.is_visible("Paused") { tab.click("Carry on") }
+      :leave_tab => {
+        tab.hide()
+        tab.show()
+        hands.counted = Set()
+      }
+      :start_over => tab.press("r")
+      :visit_title(key) => {
+        tab.click(if tab.is_visible("Paused") { "Dungeons" } else { "All dungeons" })
+        hands.toggle(tab, key)
+        tab.click("Play")
+      }
+    }
+  }
+
+  be_paused(tab)
+  for key in toggled_in_pause { hands.toggle(tab, key) }
+
+  wait(300ms)
+  var model = Game(dungeons.all[0])
+  expect tab.is_visible("Paused") and clock(tab) == "0.0 s" and is_key_drawn_as_in(tab, model)
+
+  tab.press(way_out.name)
+  wait(300ms)
+  for _ in 0..18 { _ = model.advance(hands.helm()) }
+
+  expect clock(tab) == "0.3 s" and is_key_drawn_as_in(tab, model)
 }

@@ -1,12 +1,13 @@
-import test_tabs { BrowserTab, role, wait }
+import test_tabs { role, wait }
 import ./rules/dungeons
 import ./rules/game { Game }
 import ./rules/swimming { Helm }
-import ./visitor { canvas, color_in_pantry, dock_in_the_pantry, first_dungeon, hold }
+import ./visitor {
+  canvas, color_in_pantry, coral, dock_in_the_pantry, first_dungeon, hold, is_key_drawn_as_in,
+}
 
 with test_tabs
 
-const coral = (255, 107, 129)
 const blue = (95, 227, 255)
 const cream = (255, 244, 214)
 
@@ -15,14 +16,6 @@ test "the sign by the door and the badge in the bar both show tall, short, middl
   colors = [0.0, 1.0, 2.0, 3.0].map(i => color_in_pantry(tab, 745.0 + 9.5 * i, 120.0))
   expect colors == [coral, blue, cream, coral]
   expect tab.is_visible(role(:img, "Your teeth: tall, short, middle, tall"))
-}
-
-// These points are on the first and the last tooth, which are both tall.
-fn is_key_drawn_as_in(tab: BrowserTab, game: Game) -> Bool {
-  [3.0, 31.5].all(along => {
-    point = game.pose().along(along) + game.pose().facing().across() * 7.5
-    color_in_pantry(tab, point.x, point.y) == coral
-  })
 }
 
 test "the key is drawn where the rules have it, with its own teeth" {

@@ -1,7 +1,9 @@
 // Steps that the page's tests share.
 import test_tabs { BrowserTab, css, open_blank_tab, wait }
+import ./rules/game { Game }
 
 pub const canvas = css("canvas")
+pub const coral = (255, 107, 129)
 
 // At this size the first dungeon is drawn at a scale of 1.
 pub fn title_screen() -> BrowserTab {
@@ -25,6 +27,14 @@ pub fn color_in_pantry(tab: BrowserTab, x: F64, y: F64) -> (Int, Int, Int) {
   top = (tab.bounding_box(canvas).height - 480.0) / 2.0
   color = tab.color_at(canvas, x + 40.0, y + top)
   (color.r, color.g, color.b)
+}
+
+// These points are on the first and the last tooth, which are both tall.
+pub fn is_key_drawn_as_in(tab: BrowserTab, game: Game) -> Bool {
+  [3.0, 31.5].all(along => {
+    point = game.pose().along(along) + game.pose().facing().across() * 7.5
+    color_in_pantry(tab, point.x, point.y) == coral
+  })
 }
 
 pub fn hold(tab: BrowserTab, key: Str, time: Duration) {
