@@ -22,16 +22,22 @@ const commands = [
 var listener = shortcuts.Listener()
 
 fn press(event: KeyEvent) {
-  if session.phase == :title { return }
   control = controls.control_for(event.code) else return run_shortcut(event)
   if event.ctrl or event.meta or event.alt { return }
-  event.prevent_default()
+
+  // The arrows still scroll the menu and the cards.
+  if session.phase is :ready | :playing { event.prevent_default() }
 
   // A key that's still down from the last attempt doesn't start the next.
-  if not event.repeat or session.phase == :playing { session.take_hold(event.code, control) }
+  if event.repeat {
+    controls.hold(event.code, control)
+  } else {
+    session.take_hold(event.code, control)
+  }
 }
 
 fn run_shortcut(event: KeyEvent) {
+  if session.phase == :title { return }
   shortcut = @listener.press(event, commands) else return
   if event.repeat { return }
   match shortcut {
@@ -42,7 +48,14 @@ fn run_shortcut(event: KeyEvent) {
 }
 
 view Page() {
-  <main tabindex="-1" on.keydown={press(event)} on.keyup={controls.release(event.code)}>
+  <main
+    tabindex="-1"
+    on.keydown={press(event)}
+    on.keyup={controls.release(event.code)}
+    // By the time that a finger lifts, its pad may have gone, or be behind a card.
+    on.pointerup={pads.let_go(event)}
+    on.pointercancel={pads.let_go(event)}
+  >
     if session.phase == :title { <Title/> } else { <Dungeon/> }
   </main>
 }
@@ -62,8 +75,8 @@ view Dungeon() {
     </div>
     <Pads/>
   </div>
-  if session.phase == :paused { <PauseCard on.key={run_shortcut(value)}/> }
-  if session.phase == :over { <ResultCard on.key={run_shortcut(value)}/> }
+  if session.phase == :paused { <PauseCard on.key={press(value)}/> }
+  if session.phase == :over { <ResultCard on.key={press(value)}/> }
 }
 
 // It keeps to the half of the dungeon that the slime isn't in.

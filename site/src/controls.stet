@@ -40,10 +40,11 @@ pub fn move_pointer(id: Int, pixel: Vector) {
 }
 
 pub fn lift_pointer(id: Int) { @pointers.retain(it => it.id != id) }
+pub fn lift_pointers() { @pointers = [] }
 
 pub fn release_all() {
   @held = Map()
-  @pointers = []
+  lift_pointers()
 }
 
 // `aim` is the place in the dungeon that the pointer is held on. The key swims there, unless it's

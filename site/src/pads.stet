@@ -12,6 +12,8 @@ pub view Pads() {
   </div>
 }
 
+pub fn let_go(event: PointerEvent) { controls.release("finger {event.id}") }
+
 view Pad(control: Control, label: Str, icon: icons.Drawing) {
   <button
     aria-label={label}
@@ -19,8 +21,6 @@ view Pad(control: Control, label: Str, icon: icons.Drawing) {
     on.pointerdown={session.take_hold("finger {event.id}", control)}
     // Hearing moves keeps the pointer's events coming here, even if it slides off the button.
     on.pointermove={}
-    on.pointerup={controls.release("finger {event.id}")}
-    on.pointercancel={controls.release("finger {event.id}")}
     on.contextmenu={event.prevent_default()}
   >
     <Icon name={icon}/>

@@ -37,7 +37,7 @@ fn load(plan: Plan, phase: Phase) {
   @game = Game(plan)
   @scene = Scene(@game)
   @phase = phase
-  controls.release_all()
+  controls.lift_pointers()
 }
 
 pub fn enter(number: Int) {
@@ -53,21 +53,24 @@ pub fn play() {
   if @phase is :ready | :paused { @phase = :playing }
 }
 
-// A control that's let go during a pause may never be reported, so this lets go of them all.
 pub fn pause() {
   if @phase == :playing and @game.fate is :swallowed { @phase = :paused }
-  controls.release_all()
+  controls.lift_pointers()
 }
 
+// A key that's let go in another window is never reported, so leaving lets go of them all.
 task pause_when_left {
   loop {
     await Window.wait_for(["blur"])
     pause()
+    controls.release_all()
   }
 }
 
 // The first touch of a control wakes the slime.
 pub fn take_hold(holder: Str, control: Control) {
+  claim if old @phase == :paused { @phase == :paused and identical(@game, old @game) }
+
   if @phase == :ready { play() }
   controls.hold(holder, control)
 }
@@ -79,6 +82,12 @@ pub fn point(id: Int, pixel: Vector) {
 
 // `aim` is the place in the dungeon that the pointer is held on.
 pub fn pass_time(seconds: F64, aim: Vector?) {
+  // Nothing moves in a pause, whatever is held.
+  claim if old @phase == :paused {
+    @phase == :paused and identical(@game, old @game) and identical(@scene, old @scene)
+  }
+
+  if @phase == :paused { return }
   @spare_seconds += seconds
 
   // Rounding to the nearest tick keeps a screen of 60 frames a second at one tick to a frame.
@@ -86,9 +95,8 @@ pub fn pass_time(seconds: F64, aim: Vector?) {
     @spare_seconds -= tick_seconds
     match @phase {
       :title => _ = advance(lobby.helm(@game))
-      :ready | :over => @scene.advance(@game, Helm {}, [])
       :playing => tick(controls.helm(@game.pose(), aim))
-      :paused => {}
+      else => @scene.advance(@game, Helm {}, [])
     }
   }
 }

@@ -137,5 +137,11 @@ test "whatever came before, nothing moves in a pause, and then exactly the keys 
   wait(300ms)
   for _ in 0..18 { _ = model.advance(hands.helm()) }
 
-  expect clock(tab) == "0.3 s" and is_key_drawn_as_in(tab, model)
+  // A key that's backing up has bubbles over its teeth, so it drifts until they've gone.
+  for key in hands.down { tab.key_up(key.name) }
+
+  wait(800ms)
+  for _ in 0..48 { _ = model.advance(Helm {}) }
+
+  expect clock(tab) == "1.1 s" and is_key_drawn_as_in(tab, model)
 }
