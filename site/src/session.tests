@@ -1,3 +1,4 @@
+import random
 import test_tabs { BrowserTab, css, wait }
 import ./visitor { clock, first_dungeon, is_key_drawn_as_in, phone, picture }
 
@@ -66,13 +67,13 @@ test "a pad that's let go on the title screen isn't held in the next dungeon" {
 
 // W is here so that two keys can hold the same control.
 type Key = left | right | up | down | w
-type Step = toggle(Key) | pause | resume | leave_tab | start_over | visit_title(toggling: Key)
-type WayOut = p | escape | enter
+type Step = pause | resume | leave_tab | start_over | visit_title
 
 // `counted` has the keys that are down, and were pressed since the player last left the window.
 data Hands { down: Set<Key> = Set(), counted: Set<Key> = Set() }
 
-fn Hands.toggle(edit self, tab: BrowserTab, key: Key) {
+fn Hands.toggle_a_key(edit self, tab: BrowserTab, edit dice: random.Rng) {
+  key = Key.all[dice.below(Key.all.size)]
   if @down.has(key) {
     tab.key_up(key.name)
     @down.swap_remove(key)
@@ -99,17 +100,12 @@ fn be_paused(tab: BrowserTab) {
 }
 
 // The steps take no time, so play always resumes at the dungeon's first tick.
-test "whatever came before, nothing moves in a pause, and then exactly the keys that are held steer" (
-  steps: [Step; 8],
-  toggled_in_pause: [Key; 2],
-  way_out: WayOut,
-) {
+test "whatever came before, nothing moves in a pause, and then exactly the keys that are held steer" {
   set_time_limit(120s)
   tab = first_dungeon()
-  var hands = Hands {}
-  for step in steps {
-    match step {
-      :toggle(key) => hands.toggle(tab, key)
+  var hands = Hands {}, dice = random.new(each(0..16))
+  for _ in 0..8 {
+    match Step.all[dice.below(Step.all.size)] {
       :pause => be_paused(tab)
       :resume => if tab.is_visible("Paused") { tab.click("Carry on") }
       :leave_tab => {
@@ -118,22 +114,24 @@ test "whatever came before, nothing moves in a pause, and then exactly the keys 
         hands.counted = Set()
       }
       :start_over => tab.press("r")
-      :visit_title(key) => {
+      :visit_title => {
         tab.click(if tab.is_visible("Paused") { "Dungeons" } else { "All dungeons" })
-        hands.toggle(tab, key)
+        hands.toggle_a_key(tab, edit dice)
         tab.click("Play")
       }
     }
+
+    for _ in 0..dice.below(3) { hands.toggle_a_key(tab, edit dice) }
   }
 
   be_paused(tab)
-  for key in toggled_in_pause { hands.toggle(tab, key) }
+  for _ in 0..dice.below(3) { hands.toggle_a_key(tab, edit dice) }
 
   wait(300ms)
   var model = Game(dungeons.all[0])
   expect tab.is_visible("Paused") and clock(tab) == "0.0 s" and is_key_drawn_as_in(tab, model)
 
-  tab.press(way_out.name)
+  tab.press(["p", "escape", "enter"][dice.below(3)])
   wait(300ms)
   for _ in 0..18 { _ = model.advance(hands.helm()) }
 
