@@ -273,3 +273,25 @@ test "leaving the tab pauses the game" {
   wait(1s)
   expect tab.is_visible("Paused") and clock(tab) == "0.5 s"
 }
+
+test "one Escape pauses while the Pause button's tooltip shows, and none closes the result" {
+  set_time_limit(120s)
+  tab = first_dungeon()
+  tab.click("Wake the slime")
+  tab.click("Pause")
+  tab.press("enter")
+  wait(1s)
+  expect tab.is_visible(role(:tooltip))
+  tab.press("escape")
+  expect tab.is_visible("Paused")
+
+  tab.click("Carry on")
+  wait(27s)
+  for _ in 0..3 {
+    tab.press("escape")
+    expect tab.is_visible("Glug.")
+  }
+
+  tab.press("r")
+  expect clock(tab) == "0.0 s" and not tab.is_visible("Glug.")
+}
