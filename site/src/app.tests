@@ -295,3 +295,21 @@ test "one Escape pauses while the Pause button's tooltip shows, and none closes 
   tab.press("r")
   expect clock(tab) == "0.0 s" and not tab.is_visible("Glug.")
 }
+
+test "wherever the pointer or the focus is, each press of Escape or P pauses or resumes, just once" {
+  set_time_limit(120s)
+  tab = first_dungeon()
+  tab.click("Wake the slime")
+  (key, is_hovering) = (each("escape", "p"), each(true, false))
+  for button in ["All dungeons", "Restart", "Mute", "Pause"] {
+    if is_hovering { tab.hover(button) } else { tab.focus(button) }
+    for should_pause in [true, false] {
+      wait(500ms)
+      tab.key_down(key)
+      expect tab.is_visible("Paused") == should_pause
+      tab.key_repeat(key)
+      tab.key_up(key)
+      expect tab.is_visible("Paused") == should_pause
+    }
+  }
+}
