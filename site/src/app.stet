@@ -1,4 +1,5 @@
 // The Key Inside the Slime: a game in which you're a key that a slime has swallowed.
+import browser
 import widgets/shortcuts { Command }
 import ./cards { PauseCard, ResultCard }
 import ./controls
@@ -21,9 +22,13 @@ const commands = [
 
 var listener = shortcuts.Listener()
 
-fn press(event: KeyEvent) {
+// A tooltip keeps Escape from the page's elements, and a card keeps every key, so they're heard on
+// their way in.
+task hear_keys { window.on_keydown(event => press(event), capture: true) }
+
+fn press(event: KeyboardEvent) {
   control = controls.control_for(event.code) else return run_shortcut(event)
-  if event.ctrl or event.meta or event.alt { return }
+  if event.ctrl_key or event.meta_key or event.alt_key { return }
 
   // The arrows still scroll the menu and the cards.
   if session.phase is :ready | :playing { event.prevent_default() }
@@ -36,9 +41,18 @@ fn press(event: KeyEvent) {
   }
 }
 
-fn run_shortcut(event: KeyEvent) {
+fn run_shortcut(event: KeyboardEvent) {
   if session.phase == :title { return }
-  shortcut = @listener.press(event, commands) else return
+  chord = KeyEvent {
+    key: event.key,
+    shift: event.shift_key,
+    ctrl: event.ctrl_key,
+    alt: event.alt_key,
+    meta: event.meta_key,
+  }
+
+  shortcut = @listener.press(chord, commands) else return
+  event.prevent_default()
   if event.repeat { return }
   match shortcut {
     :mute => sound.toggle()
@@ -50,7 +64,6 @@ fn run_shortcut(event: KeyEvent) {
 view Page() {
   <main
     tabindex="-1"
-    on.keydown={press(event)}
     on.keyup={controls.release(event.code)}
     // By the time that a finger lifts, its pad may have gone, or be behind a card.
     on.pointerup={pads.let_go(event)}
@@ -75,8 +88,8 @@ view Dungeon() {
     </div>
     <Pads/>
   </div>
-  if session.phase == :paused { <PauseCard on.key={press(value)}/> }
-  if session.phase == :over { <ResultCard on.key={press(value)}/> }
+  if session.phase == :paused { <PauseCard/> }
+  if session.phase == :over { <ResultCard/> }
 }
 
 // It keeps to the half of the dungeon that the slime isn't in.

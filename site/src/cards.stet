@@ -9,8 +9,8 @@ import ./rules/records { Record }
 import ./session
 import ./sound
 
-pub view PauseCard(on.key: KeyEvent) {
-  <dialog.Dialog aria-label="Paused" on.close={session.play()} on.keydown={on.key(event)}>
+pub view PauseCard() {
+  <dialog.Dialog aria-label="Paused" on.close={session.play()}>
     <h2>"Paused"</h2>
     <Patterns/>
     <Instructions/>
@@ -55,8 +55,8 @@ pub view Instructions() {
   </dl>
 }
 
-pub view ResultCard(on.key: KeyEvent) {
-  <dialog.AlertDialog aria-label="Result" on.close={session.restart()} on.keydown={on.key(event)}>
+pub view ResultCard() {
+  <dialog.AlertDialog aria-label="Result" on.close={session.restart()}>
     if session.win is some(win) { <Victory win={win}/> } else { <Defeat/> }
   </dialog.AlertDialog>
 }
