@@ -44,7 +44,7 @@ fn press(event: KeyboardEvent) {
 fn run_shortcut(event: KeyboardEvent) {
   if session.phase == :title { return }
   chord = KeyEvent {
-    key: event.key,
+    key: latin_key(event),
     shift: event.shift_key,
     ctrl: event.ctrl_key,
     alt: event.alt_key,
@@ -59,6 +59,16 @@ fn run_shortcut(event: KeyboardEvent) {
     :restart => session.restart()
     :pause => if session.phase == :paused { session.play() } else { session.pause() }
   }
+}
+
+// A key goes by what it types, or by its place if that's a letter of another alphabet.
+fn latin_key(event: KeyboardEvent) -> Text {
+  other_letter = RegExp(`^(?![\p{Script=Latin}\p{Script=Common}])\p{Alphabetic}$`, "u")
+  if other_letter.test(event.key) and event.code.strip_prefix("Key") is some(letter) {
+    return letter.lower_ascii()
+  }
+
+  event.key
 }
 
 view Page() {
