@@ -1,9 +1,10 @@
-import test_tabs { role, wait }
+import test_tabs { css, role, wait }
 import ./rules/dungeons
 import ./rules/game { Game }
 import ./rules/swimming { Helm }
 import ./visitor {
   canvas, color_in_pantry, coral, dock_in_the_pantry, first_dungeon, hold, is_key_drawn_as_in,
+  title_screen,
 }
 
 with test_tabs
@@ -52,4 +53,18 @@ test "the next dungeon has its own floor, where the first has solid rock" {
   tab.click("Next dungeon")
   wait(200ms)
   expect tab.color_at(canvas, x, y).r > 28
+}
+
+const advice = css(".advice p")
+
+// The doors, their signs and the slime are all on the canvas.
+test "jammed on the plate in The Winch, the advice is clear of the dungeon" {
+  set_time_limit(120s)
+  tab = title_screen()
+  tab.resize(each(1280, 390), 760)
+  tab.click(css(".dungeons .name", text: "The Winch"))
+  hold(tab, "right", 500ms)
+  wait(9s)
+  expect tab.has_text(advice, "Jammed on the plate")
+  expect not tab.bounding_box(advice).overlaps(tab.bounding_box(canvas))
 }
