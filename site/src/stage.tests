@@ -1,10 +1,10 @@
-import test_tabs { css, role, wait }
+import test_tabs { becomes_true, css, role, wait }
 import ./rules/dungeons
 import ./rules/game { Game }
 import ./rules/swimming { Helm }
 import ./visitor {
   canvas, color_in_pantry, coral, dock_in_the_pantry, first_dungeon, hold, is_key_drawn_as_in,
-  title_screen,
+  phone, title_screen,
 }
 
 with test_tabs
@@ -67,4 +67,28 @@ test "jammed on the plate in The Winch, the advice is clear of the dungeon" {
   wait(9s)
   expect tab.has_text(advice, "Jammed on the plate")
   expect not tab.bounding_box(advice).overlaps(tab.bounding_box(canvas))
+}
+
+// The Winch has the longest advice, and The Sewers has the shortest hint.
+test "on any screen, advice is in sight, covers no dungeon or button, and moves nothing" {
+  set_time_limit(120s)
+  tab = if each(true, false) { phone() } else { title_screen() }
+  tab.click(css(".dungeons .name", text: each("The Winch", "The Sewers")))
+  hold(tab, "right", 500ms)
+  expect not tab.is_visible(advice)
+  sizes = [(1280, 760), (768, 1024), (844, 390), (568, 320), (440, 900), (390, 760), (320, 560)]
+  stages = sizes.map(((width, height)) => {
+    tab.resize(width, height)
+    tab.bounding_box(canvas)
+  })
+
+  expect becomes_true(30s, () => tab.is_visible(advice))
+  for i, (width, height) in sizes {
+    tab.resize(width, height)
+    box = tab.bounding_box(advice)
+    expect tab.bounding_box(canvas) == stages[i]
+    expect not tab.bounding_boxes(css("canvas, button")).any(it => it.overlaps(box))
+    expect 0.0 <= box.x and box.x + box.width <= F64(width)
+    expect 0.0 <= box.y and box.y + box.height <= F64(height)
+  }
 }
