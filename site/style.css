@@ -108,6 +108,7 @@ main { height: 100dvh; outline: none; }
 .clock { min-width: 5rem; margin: 0 0.6rem 0 0; font-size: 1.1rem; font-variant-numeric: tabular-nums; text-align: end; }
 
 .hint {
+  position: relative;
   display: flex;
   align-items: center;
   justify-content: center;
@@ -122,12 +123,12 @@ main { height: 100dvh; outline: none; }
 .hint p { margin: 0; text-align: center; text-wrap: balance; }
 .hint button { flex: none; }
 
-.advice { position: absolute; inset: 1rem 1rem auto; display: grid; justify-items: center; pointer-events: none; }
-.advice.low { inset-block: auto 1rem; }
+.advice { position: absolute; inset: 0 0.5rem; display: grid; place-content: center; pointer-events: none; }
+.hint:has(.advice p) > p { visibility: hidden; }
 
 .advice p {
   margin: 0;
-  padding: 0.45rem 1.1rem;
+  padding: 0.3rem 1.1rem;
   border-radius: 2rem;
   background: var(--brass);
   color: #2a1a05;
@@ -152,6 +153,7 @@ main { height: 100dvh; outline: none; }
   .dungeon .stage { grid-area: 2 / 1; }
   .bar { padding-block: 0; }
   .hint { min-height: 0; padding-block: 0.2rem; font-size: 0.85rem; }
+  .advice p { padding-block: 0; }
 }
 
 /* Cards */

@@ -86,15 +86,13 @@ view Page() {
 view Dungeon() {
   <div class="dungeon">
     <Heading/>
-    <div class="stage">
-      <Stage key={session.dungeon}/>
-      <Advice/>
-    </div>
+    <div class="stage"><Stage key={session.dungeon}/></div>
     <div class="hint">
       <p>{session.plan.hint}</p>
       if session.phase == :ready {
         <button class="primary" autofocus on.click={session.play()}>"Wake the slime"</button>
       }
+      <Advice/>
     </div>
     <Pads/>
   </div>
@@ -102,11 +100,9 @@ view Dungeon() {
   if session.phase == :over { <ResultCard/> }
 }
 
-// It keeps to the half of the dungeon that the slime isn't in.
+// It takes the hint's place, so that it neither covers the dungeon nor moves it.
 view Advice() {
-  live is_low = session.game.heart().y < session.game.floor.size().y / 2.0
-
-  <div class="advice" class.low={@is_low} role="status">
+  <div class="advice" role="status">
     if narration.advice(session.game) is some(advice) { <p>{advice}</p> }
   </div>
 }
