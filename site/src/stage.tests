@@ -2,6 +2,7 @@ import test_tabs { becomes_true, css, role, wait }
 import ./rules/dungeons
 import ./rules/game { Game }
 import ./rules/swimming { Helm }
+import ./rules/vector { Vector }
 import ./visitor {
   canvas, color_in_pantry, coral, dock_in_the_pantry, first_dungeon, hold, is_key_drawn_as_in,
   phone, title_screen,
@@ -91,4 +92,30 @@ test "on any screen, advice is in sight, covers no dungeon or button, and moves 
     expect 0.0 <= box.x and box.x + box.width <= F64(width)
     expect 0.0 <= box.y and box.y + box.height <= F64(height)
   }
+}
+
+test "flat against the west wall of Three Doors, the slime shows both eyes and its mouth" {
+  set_time_limit(120s)
+  tab = title_screen()
+  tab.resize(1280, 760)
+  tab.click(css(".dungeons .name", text: "Three Doors"))
+  hold(tab, "up", 2s)
+
+  // Nothing else is the color of the eyes and the mouth.
+  var dots = List<Vector>()
+  for y in 255..345 by 2 {
+    for x in 84..160 by 2 {
+      color = tab.color_at(canvas, F64(x), F64(y))
+      if (color.r, color.g, color.b) == (12, 42, 23) { dots.push(Vector { x: F64(x), y: F64(y) }) }
+    }
+  }
+
+  // Each of the three is the farthest out in its own direction, and is 13 to 17 pixels across.
+  for way in [Vector { x: -1.0 }, Vector { x: 1.0 }, Vector { y: 1.0 }] {
+    edge = dots.max_by(dot => dot.dot(way)) else panic("no face shows")
+    columns = dots.filter(dot => dot.distance_to(edge) < 15.0).map(dot => dot.x)
+    expect (columns.max() else 0.0) - (columns.min() else 0.0) >= 10.0
+  }
+
+  expect dots.any(left => dots.any(right => right.x - left.x >= 40.0))
 }
