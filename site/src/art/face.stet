@@ -12,7 +12,7 @@ pub type Mood = asleep | calm | chewing | tickled | straining | surprised
 const dark = "#0c2a17"
 
 // The face floats near the top of the slime, and `gaze` is where its eyes are turned.
-pub type Face { offset: Vector = at(0.0, -48.0), gaze: Vector = Vector {} }
+pub type Face { pub readonly offset: Vector = at(0.0, -48.0), gaze: Vector = Vector {} }
 
 pub fn Face.new() -> Face { Face {} }
 
