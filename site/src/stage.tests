@@ -101,12 +101,12 @@ test "flat against the west wall of Three Doors, the slime shows both eyes and i
   tab.click(css(".dungeons .name", text: "Three Doors"))
   hold(tab, "up", 2s)
 
-  // Nothing else is the color of the eyes and the mouth.
+  // Nothing in the jelly is as dark a green as the eyes and the mouth, even in the key's glow.
   var dots = List<Vector>()
   for y in 255..345 by 2 {
-    for x in 84..160 by 2 {
+    for x in 88..160 by 2 {
       color = tab.color_at(canvas, F64(x), F64(y))
-      if (color.r, color.g, color.b) == (12, 42, 23) { dots.push(Vector { x: F64(x), y: F64(y) }) }
+      if max(color.r, color.b) < color.g <= 70 { dots.push(Vector { x: F64(x), y: F64(y) }) }
     }
   }
 

@@ -5,7 +5,7 @@ import ../rules/swimming { Stroke, Turn }
 
 // Just outside the right eye, the right cheek and the widest mouth, however the face is tilted.
 const half_outline = [
-  (17.0, -15.0), (27.0, -11.0), (30.0, 0.0), (37.0, 10.0), (34.0, 20.0), (27.0, 23.0), (5.0, 28.0),
+  (17.0, -23.0), (27.0, -19.0), (30.0, -8.0), (37.0, 2.0), (34.0, 12.0), (27.0, 15.0), (5.0, 20.0),
 ]
 
 fn play_tick(edit game: Game, edit scene: Scene, helm: Helm) {
@@ -15,10 +15,15 @@ fn play_tick(edit game: Game, edit scene: Scene, helm: Helm) {
 
   middle = scene.slime.heart + scene.face.offset
   for (x, y) in half_outline {
-    expect [x, -x].all(it => scene.slime.skin.surrounds(middle + Vector { x: it, y }))
+    expect [x, -x].all(
+      it => scene.slime.skin.surrounds(middle + Vector { x: it, y } * scene.face.scale)
+    )
   }
 
   expect scene.face.offset.distance_to(before.offset) < 12.0
+
+  // It doesn't get to fit by vanishing.
+  expect scene.face.scale > if game.gaps.is_empty() { 0.9 } else { 0.5 }
 }
 
 test "however the keys are mashed, the whole face stays in the jelly, and doesn't jump" {
