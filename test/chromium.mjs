@@ -53,6 +53,12 @@ class Tab {
     }
   }
 
+  // The canvas gets its size at the first frame, so by then the page's script is running.
+  async visit(url) {
+    await this.send("Page.navigate", { url });
+    await this.until("document.querySelector('canvas[width]')");
+  }
+
   has(selector) { return this.read(`document.querySelector('${selector}') !== null`); }
   key(type, key, code) { return this.send("Input.dispatchKeyEvent", { type, key, code }); }
 
@@ -103,10 +109,7 @@ export async function play(steps, prelude = "") {
     await tab.send("Emulation.setFocusEmulationEnabled", { enabled: true });
     await tab.send("Page.enable");
     await tab.send("Page.addScriptToEvaluateOnNewDocument", { source: prelude });
-    await tab.send("Page.navigate", { url: `http://127.0.0.1:${server.address().port}/` });
-
-    // The canvas gets its size at the first frame, so by then the page's script is running.
-    await tab.until("document.querySelector('canvas[width]')");
+    await tab.visit(`http://127.0.0.1:${server.address().port}/`);
     await steps(tab);
   } finally {
     chromium.kill();

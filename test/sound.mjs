@@ -58,3 +58,48 @@ await listen(async tab => {
   await tab.until(flinching);
   assert.equal(await tab.read("tones"), 0, "a muted poke starts no tone");
 });
+
+async function tap(tab, selector) {
+  await tab.send("Input.dispatchTouchEvent", { type: "touchStart", touchPoints: [await tab.middleOf(selector)] });
+  await tab.send("Input.dispatchTouchEvent", { type: "touchEnd", touchPoints: [] });
+}
+
+// Whatever the player does next brings back audio that the browser has suspended.
+await listen(async tab => {
+  await tap(tab, ".start button");
+  await tab.until("audio?.state === 'running'");
+  const gestures = [
+    () => tab.click(".hint button"),
+    () => tab.key("keyDown", "ArrowLeft", "ArrowLeft"),
+    () => tap(tab, "canvas"),
+    () => tab.press("p", "KeyP"),
+    () => tab.press("x", "KeyX"),
+    () => tab.click("dialog h2"),
+    () => tap(tab, "dialog .primary"),
+    async () => tab.mouse("mousePressed", await tab.middleOf("canvas")),
+  ];
+  for (const gesture of gestures) {
+    await tab.read("audio.suspend()");
+    await gesture();
+    await assert.doesNotReject(tab.until("audio.state === 'running'"), `after ${gesture}`);
+  }
+});
+
+// A game that's loaded muted has its audio as soon as the sound is switched on, by any switch.
+const switches = [
+  tab => tab.press("m", "KeyM"),
+  tab => tab.click('[aria-label="Mute"]'),
+  tab => tab.press("p", "KeyP").then(() => tab.click("dialog input")),
+];
+await listen(async tab => {
+  await tab.click(".start button");
+  for (const switchOn of switches) {
+    await tab.press("m", "KeyM");
+    await tab.visit(await tab.read("location.href"));
+    await tab.click(".start button");
+    await tab.click(".hint button");
+    assert(await tab.has('[aria-label="Mute"][aria-pressed="true"]'));
+    await switchOn(tab);
+    await assert.doesNotReject(tab.until("audio?.state === 'running'"), `after ${switchOn}`);
+  }
+});
