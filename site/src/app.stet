@@ -24,7 +24,17 @@ var listener = shortcuts.Listener()
 
 // A tooltip keeps Escape from the page's elements, and a card keeps every key, so they're heard on
 // their way in.
-task hear_keys { window.on_keydown(event => press(event), capture: true) }
+task hear_keys {
+  window.on_keydown(event => press(event), capture: true)
+  window.on_keydown(_ => sound.wake(), capture: true)
+}
+
+// To a browser, a mouse counts as it goes down, and a finger as it lifts. A screen reader clicks.
+task hear_clicks {
+  window.on_pointerdown(_ => sound.wake(), capture: true)
+  window.on_pointerup(_ => sound.wake(), capture: true)
+  window.on_click(_ => sound.wake(), capture: true)
+}
 
 fn press(event: KeyboardEvent) {
   control = controls.control_for(event.code) else return run_shortcut(event)

@@ -17,16 +17,31 @@ live muting = storage.slot("muted", false)
 
 pub live is_muted = @muting.value
 
-// A browser allows sound only after a click or a key press, so this is made for the first tone.
 var audio: AudioContext? = none
 
-pub fn toggle() { @muting.set(not @is_muted) }
+pub fn toggle() {
+  @muting.set(not @is_muted)
+  wake()
+}
+
+// Each click, tap and key press calls this, since a browser may refuse audio at any other time.
+pub fn wake() {
+  if @is_muted { return }
+  if @audio is none and window.supports("AudioContext") { @audio = AudioContext() }
+  if @audio is some(context) and context.state != :running { resume(context) }
+}
+
+// A browser that won't resume yet may never answer, so the next try can't wait for this one.
+action resume(context: AudioContext) {
+  overlap if running
+
+  await context.resume() catch _ {}
+}
 
 pub fn play(event: Event) {
   claim if old @is_muted { ring never called }
 
   if @is_muted { return }
-  if @audio is none and window.supports("AudioContext") { @audio = AudioContext() }
   context = @audio else return
   for tone in tones_for(event) { ring(context, tone) }
 }
