@@ -109,7 +109,7 @@ fn advance(helm: Helm) -> List<Event> {
 
 fn tick(helm: Helm) {
   events = advance(helm)
-  for event in events { sound.play(event) }
+  sound.play(events)
 
   // A win is saved at once, in case the player leaves before its card comes up.
   if events.any(event => event is :unlocked(_)) and @win is some(win) {

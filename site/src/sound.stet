@@ -27,9 +27,17 @@ pub fn toggle() {
 // Each click, tap and key press calls this, since a browser may refuse audio at any other time.
 pub fn wake() {
   if @is_muted { return }
-  if @audio is none and window.supports("AudioContext") { @audio = AudioContext() }
+  start_audio()
   if @audio is some(context) and context.state != :running { resume(context) }
 }
+
+fn start_audio() {
+  claim @audio is not none or supports_audio returned false
+
+  if @audio is none and supports_audio() { @audio = AudioContext() }
+}
+
+fn supports_audio() -> Bool { window.supports("AudioContext") }
 
 // A browser that won't resume yet may never answer, so the next try can't wait for this one.
 action resume(context: AudioContext) {
@@ -38,15 +46,23 @@ action resume(context: AudioContext) {
   await context.resume() catch _ {}
 }
 
-pub fn play(event: Event) {
+pub fn play(events: [Event]) {
   claim if old @is_muted { ring never called }
+  claim if not old @is_muted and old @audio is not none {
+    ring.calls.size == events.sum(event => tones_for(event).size)
+  }
 
   if @is_muted { return }
   context = @audio else return
-  for tone in tones_for(event) { ring(context, tone) }
+  for event in events {
+    for tone in tones_for(event) { ring(context, tone) }
+  }
 }
 
 fn tones_for(event: Event) -> List<Tone> {
+  // No event is silent.
+  claim not result.is_empty() and result.all(tone => tone.volume > 0.01 and tone.length > 0.1)
+
   match event {
     :poked(spot) => {
       // The pitch varies with the spot, so that a run of pokes sounds like giggling.
