@@ -26,6 +26,7 @@ var listener = shortcuts.Listener()
 // their way in.
 task hear_keys {
   window.on_keydown(event => press(event), capture: true)
+  window.on_keyup(event => controls.release(event.code), capture: true)
   window.on_keydown(_ => sound.wake(), capture: true)
 }
 
@@ -84,7 +85,6 @@ fn latin_key(event: KeyboardEvent) -> Text {
 view Page() {
   <main
     tabindex="-1"
-    on.keyup={controls.release(event.code)}
     // By the time that a finger lifts, its pad may have gone, or be behind a card.
     on.pointerup={pads.let_go(event)}
     on.pointercancel={pads.let_go(event)}
