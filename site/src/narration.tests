@@ -34,3 +34,7 @@ test "on the plate, the advice is to hold still, and then to slip free" {
   expect advice(game) == "The gate is up! Turn to slip free."
   expect description(game) == "The slime is heading for the ham"
 }
+
+test "no dungeon starts with advice, which would cover the button that wakes the slime" {
+  expect advice(Game(dungeons.all[each(0..dungeons.all.size)])) is none
+}
