@@ -166,3 +166,9 @@ test "from all over each dungeon, a slime that follows a smell gets to it, and b
     }
   }
 }
+
+// These are from before the Kitchens. A change to the physics would put saved times out of step.
+test "the pilot wins each of the first eight dungeons on the very tick that it always has" {
+  ticks = all[..8].map(plan => play(plan.name).ticks)
+  expect ticks == [475, 898, 2321, 519, 1414, 1705, 1083, 2622]
+}
