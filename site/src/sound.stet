@@ -76,6 +76,11 @@ fn tones_for(event: Event) -> List<Tone> {
       Tone { from: 320.0, to: 90.0, length: 0.18 },
       Tone { from: 110.0, to: 260.0, length: 0.16, delay: 0.16 },
     ]
+    :cracked(_) => [
+      Tone { from: 900.0, to: 180.0, length: 0.11, wave: :square, volume: 0.09 },
+      Tone { from: 3100.0, to: 2900.0, length: 0.2, delay: 0.04, volume: 0.07 },
+      Tone { from: 2350.0, to: 2200.0, length: 0.25, delay: 0.12, volume: 0.07 },
+    ]
     :jammed(_) => [Tone { from: 170.0, to: 60.0, length: 0.35, wave: :triangle, volume: 0.3 }]
     :refused(_) => [Tone { from: 140.0, to: 95.0, length: 0.14, wave: :square, volume: 0.07 }]
     :recut(_) =>

@@ -1,6 +1,7 @@
 // Smells, made visible: a trail of wisps from the one that the slime is following.
 import browser
-import ../rules/game { Game, Smell }
+import ../rules/game { Game }
+import ../rules/smell { Smell }
 import ../rules/vector { Vector }
 import ./ink { Pen, at }
 import ./lures

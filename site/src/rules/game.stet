@@ -6,6 +6,7 @@ import ./lock { Lock, Refusal }
 import ./plan { Anvil, Lure, Plan }
 import ./scent { Scent }
 import ./slime { Slime, crawl_speed, flinch_speed }
+import ./smell { Smell }
 import ./swimming { Helm }
 import ./urge { Poke, Urge, flinch_ticks, ticks_per_second }
 import ./vector { Vector }
@@ -24,7 +25,6 @@ const touch_range = 16.0
 // A lock rattles for this many ticks after it has refused the key.
 pub const rattle_ticks = 60
 
-pub data Smell { lure: Lure, place: Vector, scent: Scent, bites_left: Int }
 pub data Rebuff { lock: Lock, reason: Refusal, tick: Int }
 
 pub type Fate = swallowed | unlocked(lock: Lock) | drained(drain: Vector)
@@ -33,6 +33,7 @@ pub type Fate = swallowed | unlocked(lock: Lock) | drained(drain: Vector)
 pub type Event =
   | poked(spot: Vector)
   | ate(place: Vector)
+  | cracked(place: Vector)
   | jammed(gap: Gap)
   | gate_opened(gate: List<Cell>)
   | recut(anvil: Anvil)
@@ -83,12 +84,8 @@ pub fn Game.new(plan: Plan) -> Game {
   claim result.locks.map(lock => lock.teeth) == plan.locks
 
   floor = plan.floor()
-  smells = plan.lures().map(((lure, place)) => Smell {
-    lure,
-    place,
-    scent: Scent(floor, place),
-    bites_left: lure.bites,
-  })
+  smells = plan.lures().map(((lure, place)) => Smell(floor, lure, place, :loose))
+    + plan.jars().map(((lure, place)) => Smell(floor, lure, place, :sealed))
 
   Game {
     floor,
@@ -109,7 +106,7 @@ pub fn Game.seconds(self) -> F64 { F64(@ticks) / F64(ticks_per_second) }
 
 // How strong each smell is where the slime is.
 pub fn Game.strengths(self) -> List<Size> {
-  @smells.map(smell => smell.scent.strength_at(@floor, @heart(), smell.lure.potency))
+  @smells.map(smell => smell.strength_at(@floor, @heart()))
 }
 
 pub fn Game.urge(self) -> Urge {
@@ -177,7 +174,11 @@ pub fn Game.advance(edit self, helm: Helm) -> List<Event> {
   // If the belly refuses a tick, the slime and the key just stay where they were.
   _ = @belly.advance(@floor, @gaps, @wanted_velocity(), helm, @seconds())
   @note_jam(edit events)
-  if helm.stroke == :forward { @poke(edit events) }
+  if helm.stroke == :forward {
+    @poke(edit events)
+    @crack_jars(edit events)
+  }
+
   @touch_things(edit events)
   @wind_gate(edit events)
   @try_locks(edit events)
@@ -236,6 +237,16 @@ fn Game.poke(edit self, edit events: List<Event>) {
   @last_poke = Poke { ticks_ago: 0, spot, away: (@heart() - spot).unit() }
   @belly.rebound(spot)
   events.push(:poked(spot))
+}
+
+fn Game.crack_jars(edit self, edit events: List<Event>) {
+  pose = @pose()
+  for edit smell in @smells {
+    if smell.is_jar_at_tip(pose) {
+      smell.keeping = :loose
+      events.push(:cracked(smell.place))
+    }
+  }
 }
 
 spec fn Game.is_on_anvil(self, position: Int, tooth: Tooth) -> Bool {

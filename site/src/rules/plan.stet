@@ -3,7 +3,7 @@
 //     #  wall       S  the slime         m c h k  things to eat
 //     .  floor      O  a drain           1 2 3    locks, which are set in walls
 //     =  a gate     _  its plate        w x y z  anvils
-//     *  the gem
+//     *  the gem                         M C H K  the same, sealed in jars
 import ./floor { Cell, Floor, around, tile }
 import ./key { Cut, Teeth }
 import ./lock { Lock }
@@ -59,6 +59,11 @@ pub fn Plan.start(self) -> Vector { @only_cell('S').center() }
 
 pub fn Plan.lures(self) -> List<(Lure, Vector)> {
   Lure.all.flat_map(lure => @cells_marked(lure.mark).map(cell => (lure, cell.center())))
+}
+
+pub fn Plan.jars(self) -> List<(Lure, Vector)> {
+  foods = Lure.all.filter(lure => lure != :drain)
+  foods.flat_map(food => @cells_marked(food.mark.upper_ascii()).map(cell => (food, cell.center())))
 }
 
 // Each lock faces the floor that's beside it.

@@ -1,0 +1,25 @@
+// A piece of food or a drain, and where it is.
+import ./floor { Floor }
+import ./key { Pose }
+import ./plan { Lure }
+import ./scent { Scent }
+import ./vector { Vector }
+
+pub const jar_radius = 24.0
+
+// Each piece of food has just one of these until it's eaten. A drain is always loose.
+pub type Keeping = loose | sealed
+
+pub data Smell { lure: Lure, place: Vector, keeping: Keeping, scent: Scent, bites_left: Int }
+
+pub fn Smell.new(floor: Floor, lure: Lure, place: Vector, keeping: Keeping) -> Smell {
+  Smell { lure, place, keeping, scent: Scent(floor, place), bites_left: lure.bites }
+}
+
+pub fn Smell.strength_at(self, floor: Floor, point: Vector) -> Size {
+  if @keeping == :sealed { 0 } else { @scent.strength_at(floor, point, @lure.potency) }
+}
+
+pub fn Smell.is_jar_at_tip(self, pose: Pose) -> Bool {
+  @keeping == :sealed and pose.tip().distance_to(@place) < jar_radius
+}
