@@ -4,6 +4,7 @@ import ./floor { Cell, Floor, Gap }
 import ./key { Pose, Teeth, Tooth }
 import ./lock { Lock, Refusal }
 import ./plan { Anvil, Lure, Plan }
+import ./rat { Rat }
 import ./scent { Scent }
 import ./slime { Slime, crawl_speed, flinch_speed }
 import ./smell { Smell }
@@ -47,6 +48,7 @@ pub type Game {
   pub readonly gaps: List<Gap>,
   pub readonly locks: List<Lock>,
   pub readonly smells: List<Smell>,
+  pub readonly rats: List<Rat>,
   pub readonly winch: Winch?,
   pub readonly anvils: List<Anvil>,
   // This is none once the key has picked it up.
@@ -92,6 +94,7 @@ pub fn Game.new(plan: Plan) -> Game {
     gaps: floor.gaps(),
     locks: plan.placed_locks(),
     smells,
+    rats: plan.rats(),
     winch: plan.winch(),
     anvils: plan.anvils(),
     gem: plan.gem(),
@@ -181,6 +184,8 @@ pub fn Game.advance(edit self, helm: Helm) -> List<Event> {
 
   @touch_things(edit events)
   @wind_gate(edit events)
+  for edit rat in @rats { rat.run(@floor) }
+
   @try_locks(edit events)
   if @fate is :swallowed { @feed(edit events) }
   events

@@ -7,6 +7,7 @@
 import ./floor { Cell, Floor, around, tile }
 import ./key { Cut, Teeth }
 import ./lock { Lock }
+import ./rat { Rat }
 import ./vector { Vector }
 import ./winch { Winch }
 
@@ -21,6 +22,9 @@ pub table Lure | mark: u8 | label: Str | potency: Size | bites: Int {
 
 pub data Anvil { place: Vector, cut: Cut }
 
+// The corners of a rat's path, each as a column and a row. It starts at the first.
+pub data Route { corners: List<(Int, Int)> }
+
 pub data Plan {
   name: Text,
   hint: Text,
@@ -30,6 +34,7 @@ pub data Plan {
   // The locks and the anvils' cuts are in the order of their marks.
   locks: List<Teeth>,
   cuts: List<Cut> = [],
+  routes: List<Route> = [],
   map: List<Text>,
 }
 
@@ -64,6 +69,10 @@ pub fn Plan.lures(self) -> List<(Lure, Vector)> {
 pub fn Plan.jars(self) -> List<(Lure, Vector)> {
   foods = Lure.all.filter(lure => lure != :drain)
   foods.flat_map(food => @cells_marked(food.mark.upper_ascii()).map(cell => (food, cell.center())))
+}
+
+pub fn Plan.rats(self) -> List<Rat> {
+  @routes.map(route => Rat(route.corners.map(((column, row)) => Cell { column, row }.center())))
 }
 
 // Each lock faces the floor that's beside it.
