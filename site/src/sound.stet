@@ -81,6 +81,14 @@ fn tones_for(event: Event) -> List<Tone> {
       Tone { from: 3100.0, to: 2900.0, length: 0.2, delay: 0.04, volume: 0.07 },
       Tone { from: 2350.0, to: 2200.0, length: 0.25, delay: 0.12, volume: 0.07 },
     ]
+    :stole(_) => List.filled_by(3, i => {
+      pitch = 1500.0 + 250.0 * F64(i)
+      Tone { from: pitch, to: pitch * 1.35, length: 0.11, delay: 0.09 * F64(i), volume: 0.08 }
+    })
+    :dropped(_) => [
+      Tone { from: 2400.0, to: 900.0, length: 0.22, volume: 0.1 },
+      Tone { from: 190.0, to: 70.0, length: 0.16, wave: :triangle, delay: 0.14, volume: 0.3 },
+    ]
     :jammed(_) => [Tone { from: 170.0, to: 60.0, length: 0.35, wave: :triangle, volume: 0.3 }]
     :refused(_) => [Tone { from: 140.0, to: 95.0, length: 0.14, wave: :square, volume: 0.07 }]
     :recut(_) =>

@@ -69,6 +69,8 @@ fn Scene.splash(edit self, event: Event) {
     :poked(spot) => @sparks.burst(spot, 12, 2.6, "180 255 120")
     :ate(place) => @sparks.burst(place, 14, 2.2, "255 230 160")
     :cracked(place) => @sparks.burst(place, 20, 3.6, "200 240 255")
+    :stole(place) => @sparks.burst(place, 12, 1.8, "200 185 175")
+    :dropped(place) => @sparks.burst(place, 16, 3.0, "255 240 130")
     :jammed(gap) => @sparks.burst(gap.center, 14, 3.0, "180 255 120")
     :gate_opened(gate) => for cell in gate { @sparks.burst(cell.center(), 12, 3.0, "200 200 230") }
     :recut(anvil) => @sparks.burst(anvil.place, 24, 4.5, "255 190 90")

@@ -3,6 +3,7 @@ import ./belly { Belly }
 import ./floor { Cell, Floor, Gap }
 import ./key { Pose, Teeth, Tooth }
 import ./lock { Lock, Refusal }
+import ./pilfering
 import ./plan { Anvil, Lure, Plan }
 import ./rat { Rat }
 import ./scent { Scent }
@@ -35,6 +36,8 @@ pub type Event =
   | poked(spot: Vector)
   | ate(place: Vector)
   | cracked(place: Vector)
+  | stole(place: Vector)
+  | dropped(place: Vector)
   | jammed(gap: Gap)
   | gate_opened(gate: List<Cell>)
   | recut(anvil: Anvil)
@@ -86,15 +89,21 @@ pub fn Game.new(plan: Plan) -> Game {
   claim result.locks.map(lock => lock.teeth) == plan.locks
 
   floor = plan.floor()
-  smells = plan.lures().map(((lure, place)) => Smell(floor, lure, place, :loose))
+  rats = plan.rats()
+  var smells = plan.lures().map(((lure, place)) => Smell(floor, lure, place, :loose))
     + plan.jars().map(((lure, place)) => Smell(floor, lure, place, :sealed))
+  for number, route in plan.routes {
+    if route.food is some(food) {
+      smells.push(Smell(floor, food, rats[number].place, :carried(number)))
+    }
+  }
 
   Game {
     floor,
     gaps: floor.gaps(),
     locks: plan.placed_locks(),
     smells,
-    rats: plan.rats(),
+    rats,
     winch: plan.winch(),
     anvils: plan.anvils(),
     gem: plan.gem(),
@@ -184,8 +193,7 @@ pub fn Game.advance(edit self, helm: Helm) -> List<Event> {
 
   @touch_things(edit events)
   @wind_gate(edit events)
-  for edit rat in @rats { rat.run(@floor) }
-
+  pilfering.move_rats(edit @rats, edit @smells, @floor, @belly, edit events)
   @try_locks(edit events)
   if @fate is :swallowed { @feed(edit events) }
   events
@@ -404,8 +412,9 @@ fn Game.feed(edit self, edit events: List<Event>) {
   if @smells[index].bites_left == 0 { events.push(:ate(@smells.remove(index).place)) }
 }
 
-// Which of the smells the slime is eating.
+// Which of the smells the slime is eating. It can't get a bite of what a rat is carrying.
 pub fn Game.meal(self) -> Int? {
   :follow(index) = @urge() else return none
+  if @smells[index].keeping != :loose { return none }
   if @heart().distance_to(@smells[index].place) < bite_range { index } else { none }
 }

@@ -35,6 +35,14 @@ pub fn aim_at(game: Game, place: Vector) -> Helm {
   Helm.toward(game.pose(), place - game.pose().center)
 }
 
+// Keeps the key north of the heart and level, clear of a rat that runs east or west under it. It
+// gets there by backing up, which is never a poke.
+pub fn dodge(game: Game) -> Helm {
+  is_clear = game.pose().center.y < game.heart().y - 45.0
+  helm = Helm.toward(game.pose(), if is_clear { Vector { x: 1.0 } } else { Vector { y: 1.0 } })
+  Helm { ..helm, stroke: if helm.stroke == :forward and not is_clear { :backward } else { :drift } }
+}
+
 // Gets in front of a keyhole, and then swims at it.
 pub fn dock(game: Game, lock: Lock) -> Helm {
   offset = game.pose().center - lock.mouth

@@ -20,10 +20,12 @@ pub table Lure | mark: u8 | label: Str | potency: Size | bites: Int {
   cake         | 'k'      | "cake"     | 1500          | 300
 }
 
+pub type Food = Lure where it != :drain
+
 pub data Anvil { place: Vector, cut: Cut }
 
-// The corners of a rat's path, each as a column and a row. It starts at the first.
-pub data Route { corners: List<(Int, Int)> }
+// The corners of a rat's path, each as a column and a row. It starts at the first, with this food.
+pub data Route { corners: List<(Int, Int)>, food: Food? = none }
 
 pub data Plan {
   name: Text,

@@ -13,16 +13,27 @@ const half_distance = 60
 pub type Scent { source: Vector, distances: List<Int?> }
 
 pub fn Scent.new(floor: Floor, source: Vector) -> Scent {
-  var scent = Scent { source, distances: List.filled(floor.columns * floor.rows, none) }
+  Scent { source, distances: distances_to(floor, Cell.at(source)) }
+}
+
+// Spreading is too slow to do in every tick, and is needed only when the source changes tiles.
+pub fn Scent.move_to(edit self, floor: Floor, source: Vector) {
+  if Cell.at(source) != Cell.at(@source) { @distances = distances_to(floor, Cell.at(source)) }
+  @source = source
+}
+
+fn distances_to(floor: Floor, source: Cell) -> List<Int?> {
+  var distances: List<Int?> = List.filled(floor.columns * floor.rows, none)
   var pending = Deque<(Cell, Int)>()
-  pending.push_back((Cell.at(source), 0))
+  pending.push_back((source, 0))
   while pending.pop_front() is some((cell, distance)) {
-    if scent.distance_at(floor, cell) is some(known) and known <= distance { continue }
-    scent.distances[floor.index_of(cell) else panic("an open cell is on the plan")] = distance
+    index = floor.index_of(cell) else panic("an open cell is on the plan")
+    if distances[index] is some(known) and known <= distance { continue }
+    distances[index] = distance
     for (next, length) in steps_from(floor, cell) { pending.push_back((next, distance + length)) }
   }
 
-  scent
+  distances
 }
 
 // The cells that are one step away, each with the step's length. No step cuts a corner.

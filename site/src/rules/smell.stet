@@ -7,8 +7,9 @@ import ./vector { Vector }
 
 pub const jar_radius = 24.0
 
-// Each piece of food has just one of these until it's eaten. A drain is always loose.
-pub type Keeping = loose | sealed
+// Each piece of food has just one of these until it's eaten, and a drain is always loose. A rat is
+// known by its position in the list of rats.
+pub type Keeping = loose | sealed | carried(rat: Int)
 
 pub data Smell { lure: Lure, place: Vector, keeping: Keeping, scent: Scent, bites_left: Int }
 
@@ -18,6 +19,11 @@ pub fn Smell.new(floor: Floor, lure: Lure, place: Vector, keeping: Keeping) -> S
 
 pub fn Smell.strength_at(self, floor: Floor, point: Vector) -> Size {
   if @keeping == :sealed { 0 } else { @scent.strength_at(floor, point, @lure.potency) }
+}
+
+pub fn Smell.move_to(edit self, floor: Floor, place: Vector) {
+  @place = place
+  @scent.move_to(floor, place)
 }
 
 pub fn Smell.is_jar_at_tip(self, pose: Pose) -> Bool {
