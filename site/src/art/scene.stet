@@ -13,6 +13,7 @@ import ./doors
 import ./face { Face, Mood }
 import ./fixtures
 import ./ink { Pen }
+import ./jars
 import ./jelly
 import ./lures
 import ./motes { Motes }
@@ -21,12 +22,18 @@ import ./wisps
 
 const smear_length = 26
 
+// Some events play out for this long after they've happened.
+const antic_seconds = 0.7
+
+data Antic { event: Event, began: F64 }
+
 pub type Scene {
   // This is the game's slime until the game ends, and then it carries on by itself.
   slime: Slime,
   face: Face = Face(),
   motes: Motes = Motes(),
   sparks: Sparks = Sparks(),
+  antics: List<Antic> = [],
   // Where the slime has been lately, oldest first.
   smear: List<Vector> = [],
   seconds: F64 = 0.0,
@@ -49,7 +56,11 @@ pub fn Scene.advance(edit self, game: Game, helm: Helm, events: [Event]) {
   }
 
   if game.fate is :unlocked(lock) { @slink_away(game, lock) }
-  for event in events { @splash(event) }
+  @antics.retain(antic => @seconds - antic.began < antic_seconds)
+  for event in events {
+    @splash(event)
+    @antics.push(Antic { event, began: @seconds })
+  }
 
   @face.advance(game.floor, @slime)
   @motes.advance(@slime)
@@ -106,7 +117,18 @@ pub fn Scene.draw(self, pen: Pen, game: Game) {
   }
 
   if game.winch is some(winch) { fixtures.draw_progress(pen, winch) }
+  for antic in @antics {
+    draw_antic(pen, antic.event, (@seconds - antic.began) / antic_seconds)
+  }
+
   @sparks.draw(pen)
+}
+
+fn draw_antic(pen: Pen, event: Event, progress: F64) {
+  match event {
+    :cracked(place) => ink.placed(pen, place, 0.0, 1.0, () => jars.draw_shattering(pen, progress))
+    else => {}
+  }
 }
 
 fn Scene.draw_smear(self, pen: Pen) {
@@ -121,6 +143,11 @@ fn Scene.draw_smells(self, pen: Pen, game: Game) {
   }
 
   for smell in game.smells {
+    if smell.keeping == :sealed {
+      ink.placed(pen, smell.place, 0.0, 1.0, () => jars.draw(pen, smell.lure))
+      continue
+    }
+
     left = F64(smell.bites_left) / F64(smell.lure.bites)
     ink.glow(pen, smell.place, 75.0, lures.aroma(smell.lure), 0.16)
     ink.placed(pen, smell.place, 0.0, 0.3 + 0.8 * left, () => lures.draw(pen, smell.lure))

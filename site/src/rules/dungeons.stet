@@ -166,7 +166,7 @@ pub const all: List<Plan> = [
   },
   Plan {
     name: "The Vault",
-    hint: "A gate, two anvils and a pair of locks stand between you and the last door. Good luck, little key.",
+    hint: "A gate, two anvils and a pair of locks stand between you and the Kitchens. Good luck, little key.",
     par_seconds: 75,
     teeth: [:tall, :short, :short, :tall],
     locks: [[:tall, :short, :tall, :short], [:tall, :tall, :short, :middle]],
@@ -187,6 +187,26 @@ pub const all: List<Plan> = [
       "#.......m.........#......*.#",
       "#.................#........#",
       "########2###################",
+    ],
+  },
+  Plan {
+    name: "The Larder",
+    hint: "The slime can't smell what's in a jar. Paddle your tip into one to crack it, and serve dinner by the door.",
+    par_seconds: 26,
+    teeth: [:middle, :short, :tall, :tall],
+    locks: [[:middle, :short, :tall, :tall]],
+    map: [
+      "###########1############",
+      "#######.........########",
+      "#######....H....########",
+      "#######.........########",
+      "#######.*.C.....########",
+      "#......................#",
+      "#.........M............#",
+      "#..S................O..#",
+      "#......................#",
+      "#......................#",
+      "########################",
     ],
   },
 ]

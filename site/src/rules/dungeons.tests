@@ -58,6 +58,15 @@ fn pass(edit game: Game, column: Int, row: Int) {
   pilot.herd_to(edit game, Cell { column, row }.center())
 }
 
+fn crack(edit game: Game, column: Int, row: Int) {
+  pilot.crack(edit game, Cell { column, row }.center())
+}
+
+fn fetch_gem(edit game: Game) {
+  place = game.gem else return
+  pilot.steer(edit game, it => pilot.reach_for(it, place), it => it.gem is none)
+}
+
 // Plays a dungeon to its end, by way of its gem.
 fn play(name: Str) -> Game {
   var game = start(name)
@@ -85,6 +94,13 @@ fn play(name: Str) -> Game {
       take_gem(edit game)
       pilot.touch(edit game, game.anvils[1].place)
     }
+    "The Larder" => {
+      crack(edit game, 10, 6)
+      crack(edit game, 10, 4)
+      fetch_gem(edit game)
+      crack(edit game, 11, 2)
+      pilot.dock_at_dinner(edit game, game.locks[0])
+    }
     else => {}
   }
 
@@ -99,6 +115,11 @@ test "every dungeon can be won, with its gem and under par" {
   expect game.fate is :unlocked(_)
   expect plan.gem() is not none and game.gem is none
   expect game.seconds() < F64(plan.par_seconds)
+}
+
+test "jars and rats are enough to steer the slime through the Kitchens, without a poke" {
+  game = play(all[each(8..all.size)].name)
+  expect game.fate is :unlocked(_) and game.last_poke is none
 }
 
 test "no anvil can spoil the key for good: some lock's every tooth can still be had" {
@@ -151,7 +172,7 @@ test "from all over each dungeon, a slime that follows a smell gets to it, and b
   plan = all[each(0..all.size)]
   floor = plan.floor_without_gate()
   starts = floor.cells().filter(cell => floor.is_open(cell)).chunks(23).map(cells => cells[0])
-  for (_, place) in plan.lures() {
+  for (_, place) in plan.lures() + plan.jars() {
     scent = Scent(floor, place)
     for cell in starts {
       var slime = Slime(cell.center())

@@ -74,6 +74,32 @@ pub fn touch(edit game: Game, place: Vector) {
   }
 }
 
+// Swims toward something, but backs off from the skin so as not to poke it.
+pub fn reach_for(game: Game, place: Vector) -> Helm {
+  tip = game.pose().tip()
+  is_near_skin = game.belly.slime.skin.points.any(point => point.distance_to(tip) < 16.0)
+  if is_near_skin { Helm { ..aim_at(game, place), stroke: :backward } } else { aim_at(game, place) }
+}
+
+// Cracks a jar as soon as the slime brings it within reach.
+pub fn crack(edit game: Game, jar: Vector) {
+  steer(
+    edit game,
+    it => reach_for(it, jar),
+    it => not it.smells.any(smell => smell.place == jar and smell.keeping == :sealed),
+  )
+}
+
+// Waits for the slime to settle down to a meal by a lock, and swims in.
+pub fn dock_at_dinner(edit game: Game, lock: Lock) {
+  steer(
+    edit game,
+    it => reach_for(it, it.heart()),
+    it => it.meal() is not none and it.heart().distance_to(lock.mouth) < 100.0,
+  )
+  steer(edit game, it => dock(it, lock), _ => false)
+}
+
 // Drives the slime to the lock that fits, and comes round again after each miss.
 pub fn finish(edit game: Game) {
   lock = game.locks.first_where(it => it.teeth == game.teeth) else panic("no lock fits the key")
