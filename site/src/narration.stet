@@ -50,5 +50,9 @@ pub fn description(game: Game) -> Text {
   if game.ticks == 0 { return "The slime is asleep" }
   if game.urge() is :flee(_) { return "The slime is flinching" }
   smell = game.craving() else return "The slime is resting"
+  if smell.keeping is :carried(_) {
+    return "The slime is chasing a rat with the {smell.lure.label}"
+  }
+
   "The slime is {if game.meal() is none { "heading for" } else { "eating" }} the {smell.lure.label}"
 }

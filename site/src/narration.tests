@@ -38,3 +38,18 @@ test "on the plate, the advice is to hold still, and then to slip free" {
 test "no dungeon starts with advice, which would cover the button that wakes the slime" {
   expect advice(Game(dungeons.all[each(0..dungeons.all.size)])) is none
 }
+
+test "the description follows the cheese from the floor to a rat's paws, and back" {
+  var game = Game(dungeons.all[9]), told = List<Text>()
+  while game.seconds() < 25.0 {
+    _ = game.advance(Helm {})
+    if told.last() != description(game) { told.push(description(game)) }
+  }
+
+  expect told == [
+    "The slime is heading for the cheese",
+    "The slime is chasing a rat with the cheese",
+    "The slime is heading for the cheese",
+    "The slime is eating the cheese",
+  ]
+}

@@ -28,7 +28,7 @@ fn pixel_of(event: PointerEvent) -> Vector { Vector { x: event.x, y: event.y } }
 
 fn animate(canvas: HTMLCanvasElement) {
   pen = canvas.get_context("2d") else return
-  stones = stonework.paint(session.plan.floor_without_gate())
+  stones = stonework.paint(session.plan.floor_without_gate(), session.plan.rats())
   var last_camera: Camera? = none
   var last_frame = await Window.next_frame()
   loop {

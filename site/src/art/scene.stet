@@ -5,6 +5,7 @@ import math { pi }
 import ../rules/game { Event, Game, rattle_ticks }
 import ../rules/lock { Lock }
 import ../rules/slime { Slime, crawl_speed }
+import ../rules/smell { Smell }
 import ../rules/swimming { Helm }
 import ../rules/urge { tick_seconds }
 import ../rules/vector { Vector }
@@ -17,6 +18,7 @@ import ./jars
 import ./jelly
 import ./lures
 import ./motes { Motes }
+import ./rats
 import ./sparks { Sparks }
 import ./wisps
 
@@ -117,6 +119,7 @@ pub fn Scene.draw(self, pen: Pen, game: Game) {
   }
 
   if game.winch is some(winch) { fixtures.draw_progress(pen, winch) }
+  for rat in game.rats.filter(rat => rat.is_dazed()) { rats.draw_stars(pen, rat, @seconds) }
   for antic in @antics {
     draw_antic(pen, antic.event, (@seconds - antic.began) / antic_seconds)
   }
@@ -127,6 +130,8 @@ pub fn Scene.draw(self, pen: Pen, game: Game) {
 fn draw_antic(pen: Pen, event: Event, progress: F64) {
   match event {
     :cracked(place) => ink.placed(pen, place, 0.0, 1.0, () => jars.draw_shattering(pen, progress))
+    :dropped(place) => rats.draw_ring(pen, place, progress, "255 240 130")
+    :stole(place) => rats.draw_ring(pen, place, 1.0 - progress, "255 130 130")
     else => {}
   }
 }
@@ -143,16 +148,26 @@ fn Scene.draw_smells(self, pen: Pen, game: Game) {
   }
 
   for smell in game.smells {
-    if smell.keeping == :sealed {
-      ink.placed(pen, smell.place, 0.0, 1.0, () => jars.draw(pen, smell.lure))
-      continue
+    match smell.keeping {
+      :loose => @draw_lure(pen, smell, smell.place, 1.0)
+      :sealed => ink.placed(pen, smell.place, 0.0, 1.0, () => jars.draw(pen, smell.lure))
+      :carried(_) => {}
     }
-
-    left = F64(smell.bites_left) / F64(smell.lure.bites)
-    ink.glow(pen, smell.place, 75.0, lures.aroma(smell.lure), 0.16)
-    ink.placed(pen, smell.place, 0.0, 0.3 + 0.8 * left, () => lures.draw(pen, smell.lure))
-    wisps.draw_fumes(pen, smell, @seconds)
   }
+
+  // The rats run over whatever is on the floor, and hold their own food up.
+  for rat in game.rats { rats.draw(pen, rat) }
+  for smell in game.smells {
+    :carried(number) = smell.keeping else continue
+    @draw_lure(pen, smell, rats.mouth_of(game.rats[number]), 0.65)
+  }
+}
+
+fn Scene.draw_lure(self, pen: Pen, smell: Smell, place: Vector, scale: F64) {
+  left = F64(smell.bites_left) / F64(smell.lure.bites)
+  ink.glow(pen, place, 75.0, lures.aroma(smell.lure), 0.16)
+  ink.placed(pen, place, 0.0, scale * (0.3 + 0.8 * left), () => lures.draw(pen, smell.lure))
+  wisps.draw_fumes(pen, smell.lure, place, @seconds)
 }
 
 fn Scene.draw_door(self, pen: Pen, game: Game, lock: Lock) {

@@ -2,14 +2,16 @@
 import browser
 import random
 import ../rules/floor { Cell, Floor, around, tile }
+import ../rules/rat { Rat }
 import ../rules/vector { Vector }
 import ./ink { Pen, at }
+import ./rats { draw_prints }
 
 // The picture has this much rock round the plan, and this many pixels to each of the world's.
 const margin = tile * 2.0
 const sharpness = 2.0
 
-pub fn paint(floor: Floor) -> HTMLCanvasElement? {
+pub fn paint(floor: Floor, residents: [Rat]) -> HTMLCanvasElement? {
   canvas = try document.create_element("canvas").as<HTMLCanvasElement>()
   canvas.width = ((floor.size().x + 2.0 * margin) * sharpness).to_int_clamped(1, 8000)
   canvas.height = ((floor.size().y + 2.0 * margin) * sharpness).to_int_clamped(1, 8000)
@@ -20,6 +22,7 @@ pub fn paint(floor: Floor) -> HTMLCanvasElement? {
   var dice = random.new(7)
   (open, solid) = (floor.cells().filter(it => floor.is_open(it)), rock_round(floor))
   for cell in open { flagstone(pen, cell, edit dice) }
+  for rat in residents { draw_prints(pen, rat.path) }
   for cell in open { wall_shadows(pen, floor, cell) }
   for cell in solid { bricks(pen, cell, depth_in_rock(floor, cell), edit dice) }
   for cell in open { wall_edges(pen, floor, cell) }

@@ -1,6 +1,6 @@
 // The dungeons, in the order that they're played. plan.stet explains the maps.
 import ./key { Cut }
-import ./plan { Plan }
+import ./plan { Plan, Route }
 
 pub const all: List<Plan> = [
   Plan {
@@ -207,6 +207,28 @@ pub const all: List<Plan> = [
       "#......................#",
       "#......................#",
       "########################",
+    ],
+  },
+  Plan {
+    name: "Stop, Thief!",
+    hint: "The slime will chase a rat, but never gets a bite. Touch the rat by the door, and it drops its loot.",
+    par_seconds: 30,
+    teeth: [:tall, :tall, :middle, :short],
+    locks: [[:tall, :tall, :middle, :short]],
+    routes: [Route { corners: [(10, 1), (9, 1), (9, 4), (16, 4), (16, 9), (9, 9)] }],
+    map: [
+      "#########################",
+      "#.......................#",
+      "#............*..........#",
+      "#..S.....c..............#",
+      "#....................O..#",
+      "#.......................#",
+      "#############.......#####",
+      "#######.............#####",
+      "#######.............#####",
+      "#######.............#####",
+      "#######.............#####",
+      "##########1##############",
     ],
   },
 ]

@@ -25,10 +25,29 @@ test "no gate makes or removes a gap as it opens" {
   expect plan.floor().gaps() == plan.floor_without_gate().gaps()
 }
 
+test "no wall is in a rat's way, so it runs the whole of its path" {
+  plan = all[each(0..all.size)]
+  floor = plan.floor_without_gate()
+  expect plan.rats().all(rat => {
+    List
+      .filled_by(rat.path.size - 1, i => floor.is_clear(rat.path[i], rat.path[i + 1], 20.0))
+      .all(is_clear => is_clear)
+  })
+}
+
 test "in every dungeon, a key that only rides along goes down a drain" {
   var game = Game(all[each(0..all.size)])
   pilot.steer(edit game, it => pilot.ride(it), _ => false)
   expect game.fate is :drained(_)
+}
+
+// A key that lies another way meets a rat at another time, or not at all.
+test "in the Kitchens, riding along opens no gate and ends in a drain, however the key is lying" {
+  var game = Game(all[each(8..all.size)])
+  turning_ticks = 7 * each(0..16)
+  pilot.steer(edit game, _ => Helm { turn: :right }, it => it.ticks == turning_ticks)
+  pilot.steer(edit game, _ => Helm {}, _ => false)
+  expect game.fate is :drained(_) and game.winch?.is_open() != true
 }
 
 test "the first dungeon is won by waiting for the cheese, and swimming up" {
@@ -60,6 +79,10 @@ fn pass(edit game: Game, column: Int, row: Int) {
 
 fn crack(edit game: Game, column: Int, row: Int) {
   pilot.crack(edit game, Cell { column, row }.center())
+}
+
+fn rob(edit game: Game, rat: Int, column: Int, row: Int) {
+  pilot.rob(edit game, rat, Cell { column, row }.center())
 }
 
 fn fetch_gem(edit game: Game) {
@@ -99,6 +122,11 @@ fn play(name: Str) -> Game {
       crack(edit game, 10, 4)
       fetch_gem(edit game)
       crack(edit game, 11, 2)
+      pilot.dock_at_dinner(edit game, game.locks[0])
+    }
+    "Stop, Thief!" => {
+      fetch_gem(edit game)
+      rob(edit game, 0, 10, 9)
       pilot.dock_at_dinner(edit game, game.locks[0])
     }
     else => {}
@@ -172,7 +200,8 @@ test "from all over each dungeon, a slime that follows a smell gets to it, and b
   plan = all[each(0..all.size)]
   floor = plan.floor_without_gate()
   starts = floor.cells().filter(cell => floor.is_open(cell)).chunks(23).map(cells => cells[0])
-  for (_, place) in plan.lures() + plan.jars() {
+  places = (plan.lures() + plan.jars()).map(lure => lure.1) + plan.rats().flat_map(rat => rat.path)
+  for place in places {
     scent = Scent(floor, place)
     for cell in starts {
       var slime = Slime(cell.center())

@@ -90,6 +90,16 @@ pub fn crack(edit game: Game, jar: Vector) {
   )
 }
 
+// Backs away from a rat until the chase has come near a place, and then makes it drop its food.
+pub fn rob(edit game: Game, rat: Int, place: Vector) {
+  steer(
+    edit game,
+    it => Helm { ..aim_at(it, it.rats[rat].place), stroke: :backward },
+    it => it.heart().distance_to(place) < 100.0,
+  )
+  steer(edit game, it => reach_for(it, it.rats[rat].place), it => it.rats[rat].is_dazed())
+}
+
 // Waits for the slime to settle down to a meal by a lock, and swims in.
 pub fn dock_at_dinner(edit game: Game, lock: Lock) {
   steer(
