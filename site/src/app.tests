@@ -89,13 +89,13 @@ test "a win is saved, and doesn't spoil a better one from before" {
 
 test "the title screen lists each dungeon's medals and time, and continues from the first that's left" {
   tab = title_screen()
-  expect tab.is_visible("0 of 30 medals") and tab.count(css(".best")) == 0
+  expect tab.is_visible("0 of 33 medals") and tab.count(css(".best")) == 0
 
   pantry = `"The Pantry":{"ticks":540,"has_gem":true}`
   doors = `"Three Doors":{"ticks":1079,"has_gem":false}`
   tab.store(:local, "records", `{"by_name":{` + "{pantry},{doors}" + `}}`)
   tab.reload()
-  expect tab.is_visible("4 of 30 medals") and tab.texts(css(".best")) == ["9.0 s", "17.9 s"]
+  expect tab.is_visible("4 of 33 medals") and tab.texts(css(".best")) == ["9.0 s", "17.9 s"]
   expect tab.name_of(css("li:nth-child(1) .ribbon")) == "Medals: door, gem"
   expect tab.name_of(css("li:nth-child(4) .ribbon")) == "Medals: door, speed"
   expect tab.count(css(".ribbon .earned")) == 4

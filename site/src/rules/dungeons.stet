@@ -231,4 +231,28 @@ pub const all: List<Plan> = [
       "##########1##############",
     ],
   },
+  Plan {
+    name: "The Scullery",
+    hint: "There's no gap to jam in, so serve dinner on the plate. Back away from the rat until it's there.",
+    par_seconds: 40,
+    teeth: [:short, :tall, :middle, :middle],
+    locks: [[:short, :tall, :middle, :middle]],
+    routes: [Route { corners: [(17, 1), (17, 4), (11, 4)], food: :cheese }],
+    map: [
+      "###########################",
+      "#.........................#",
+      "#.........................#",
+      "#......................O..#",
+      "#..S..........._..........#",
+      "#.........................#",
+      "#.........................#",
+      "##############====#########",
+      "######.............########",
+      "######.............########",
+      "######.............########",
+      "######.O..*.h......########",
+      "######.............########",
+      "############1##############",
+    ],
+  },
 ]

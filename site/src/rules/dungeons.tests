@@ -85,6 +85,10 @@ fn rob(edit game: Game, rat: Int, column: Int, row: Int) {
   pilot.rob(edit game, rat, Cell { column, row }.center())
 }
 
+fn wait_for_gate(edit game: Game) {
+  pilot.steer(edit game, _ => Helm {}, it => it.winch?.is_open() == true)
+}
+
 fn fetch_gem(edit game: Game) {
   place = game.gem else return
   pilot.steer(edit game, it => pilot.reach_for(it, place), it => it.gem is none)
@@ -129,6 +133,12 @@ fn play(name: Str) -> Game {
       rob(edit game, 0, 10, 9)
       pilot.dock_at_dinner(edit game, game.locks[0])
     }
+    "The Scullery" => {
+      rob(edit game, 0, 15, 4)
+      wait_for_gate(edit game)
+      fetch_gem(edit game)
+      pilot.dock_at_dinner(edit game, game.locks[0])
+    }
     else => {}
   }
 
@@ -148,6 +158,15 @@ test "every dungeon can be won, with its gem and under par" {
 test "jars and rats are enough to steer the slime through the Kitchens, without a poke" {
   game = play(all[each(8..all.size)].name)
   expect game.fate is :unlocked(_) and game.last_poke is none
+}
+
+test "The Scullery has no gap, and its gate rises if the rat is robbed any time in four seconds" {
+  var game = start("The Scullery")
+  seconds = each(9.0, 10.0, 11.0, 12.0, 13.0)
+  pilot.steer(edit game, _ => Helm { stroke: :backward }, it => it.seconds() >= seconds)
+  pilot.steer(edit game, _ => Helm { stroke: :forward }, it => it.rats[0].is_dazed())
+  wait_for_gate(edit game)
+  expect game.gaps.is_empty() and game.winch?.is_open() == true
 }
 
 test "no anvil can spoil the key for good: some lock's every tooth can still be had" {
