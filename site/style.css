@@ -59,11 +59,16 @@ main { height: 100dvh; outline: none; }
 }
 
 .dungeons button:hover { border-color: var(--slime); }
-.dungeons .numeral { grid-row: span 2; font: 700 1.6rem var(--font-heading); }
+.dungeons .numeral { grid-row: span 2; min-width: 1em; text-align: center; font: 700 1.6rem var(--font-heading); }
 .dungeons .name { grid-column: span 2; }
 
 .ribbon { display: flex; gap: 0.3rem; color: #575074; }
 .ribbon .earned { color: var(--brass); }
+
+/* On a laptop, the name goes on one line to leave room for all the dungeons. */
+@media (height < 54rem) and (orientation: landscape) {
+  .menu h1 { max-width: none; font-size: 2.5rem; }
+}
 
 @media (width < 56rem) and (orientation: portrait) {
   main:has(.title) { height: auto; }

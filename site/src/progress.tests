@@ -22,7 +22,7 @@ test "a win keeps what another tab has saved since this one began" {
   tab.store(:local, "records", `{"by_name":{"The Winch":{"ticks":2000,"has_gem":true}}}`)
   dock_in_the_pantry(tab)
   tab.click("All dungeons")
-  expect tab.texts(css(".best")) == ["8.9 s", "33.3 s"] and tab.is_visible("5 of 33 medals")
+  expect tab.texts(css(".best")) == ["8.9 s", "33.3 s"] and tab.is_visible("5 of 36 medals")
 }
 
 test "a saved time that's absurdly long doesn't take its dungeon off the title screen" {
@@ -30,7 +30,7 @@ test "a saved time that's absurdly long doesn't take its dungeon off the title s
   record = `{"ticks":9223372036854775807,"has_gem":true}`
   tab.store(:local, "records", `{"by_name":{"The Pantry":` + record + `}}`)
   tab.reload()
-  expect tab.count(css(".dungeons button")) == 11
+  expect tab.count(css(".dungeons button")) == 12
   expect tab.texts(css(".best")) == ["153722867280912930.1 s"]
 }
 

@@ -255,4 +255,33 @@ pub const all: List<Plan> = [
       "############1##############",
     ],
   },
+  Plan {
+    name: "The Great Kitchen",
+    hint: "Jars, rats, a gate and an anvil stand between you and the last door. Mind which door that is.",
+    par_seconds: 65,
+    teeth: [:short, :middle, :short, :tall],
+    locks: [[:short, :tall, :short, :tall], [:short, :middle, :tall, :tall]],
+    cuts: [Cut { position: 2, tooth: :tall }],
+    routes: [
+      Route { corners: [(17, 1), (17, 5), (12, 5)] },
+      Route { corners: [(6, 10), (20, 10), (20, 5)], food: :cake },
+    ],
+    map: [
+      "############################",
+      "#..........................#",
+      "#........w.................#",
+      "#.......M..................#",
+      "#..S.....................O.#",
+      "#..............C_..........#",
+      "#..........................#",
+      "###################===######",
+      "#############1####.....#####",
+      "#......................#####",
+      "#......................#####",
+      "#...O..................#####",
+      "#.......H...*..........#####",
+      "#......................#####",
+      "########2###################",
+    ],
+  },
 ]

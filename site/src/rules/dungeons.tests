@@ -139,6 +139,17 @@ fn play(name: Str) -> Game {
       fetch_gem(edit game)
       pilot.dock_at_dinner(edit game, game.locks[0])
     }
+    "The Great Kitchen" => {
+      crack(edit game, 8, 3)
+      anvil = game.anvils[0].place
+      pilot.steer(edit game, it => pilot.reach_for(it, anvil), it => it.teeth[2] == :tall)
+      crack(edit game, 15, 5)
+      wait_for_gate(edit game)
+      rob(edit game, 1, 15, 10)
+      fetch_gem(edit game)
+      crack(edit game, 8, 12)
+      pilot.dock_at_dinner(edit game, game.locks[1])
+    }
     else => {}
   }
 
@@ -167,6 +178,10 @@ test "The Scullery has no gap, and its gate rises if the rat is robbed any time 
   pilot.steer(edit game, _ => Helm { stroke: :forward }, it => it.rats[0].is_dazed())
   wait_for_gate(edit game)
   expect game.gaps.is_empty() and game.winch?.is_open() == true
+}
+
+test "only the last dungeon's hint speaks of the last door" {
+  expect all.find_where(plan => plan.hint.contains("last door")) == 11 and all.size == 12
 }
 
 test "no anvil can spoil the key for good: some lock's every tooth can still be had" {
