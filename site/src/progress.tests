@@ -3,8 +3,7 @@ import ./rules/dungeons
 import ./rules/game { Game }
 import ./rules/pilot
 import ./rules/scent { Scent }
-import ./rules/swimming { Helm }
-import ./visitor { dock_in_the_pantry, first_dungeon, title_screen }
+import ./visitor { dock_in_the_pantry, first_dungeon, keys_for, title_screen }
 
 with test_tabs
 
@@ -32,11 +31,6 @@ test "a saved time that's absurdly long doesn't take its dungeon off the title s
   tab.reload()
   expect tab.count(css(".dungeons button")) == 12
   expect tab.texts(css(".best")) == ["153722867280912930.1 s"]
-}
-
-fn keys_for(helm: Helm) -> List<Text> {
-  held = [("a", helm.turn == :left), ("d", helm.turn == :right), ("w", helm.stroke == :forward)]
-  held.filter(key => key.1).map(key => Text(key.0))
 }
 
 // The pilot plays a game of its own, and presses the same keys in the page, three ticks at a time.

@@ -1,6 +1,7 @@
 // Steps that the page's tests share.
 import test_tabs { BrowserTab, css, open_blank_tab, wait }
 import ./rules/game { Game }
+import ./rules/swimming { Helm }
 
 pub const canvas = css("canvas")
 pub const coral = (255, 107, 129)
@@ -52,6 +53,16 @@ pub fn dock_in_the_pantry(tab: BrowserTab) {
   wait(8200ms)
   hold(tab, "left", 500ms)
   hold(tab, "up", 500ms)
+}
+
+pub fn keys_for(helm: Helm) -> List<Text> {
+  held = [
+    ("a", helm.turn == :left),
+    ("d", helm.turn == :right),
+    ("w", helm.stroke == :forward),
+    ("s", helm.stroke == :backward),
+  ]
+  held.filter(key => key.1).map(key => Text(key.0))
 }
 
 pub fn phone() -> BrowserTab {

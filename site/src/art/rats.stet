@@ -22,6 +22,7 @@ pub fn draw_prints(pen: Pen, path: [Vector]) {
       ink.oval(pen, at(-1.0, 0.0), 2.8, 2.5, color)
       for angle in [-0.85, 0.0, 0.85] { ink.disc(pen, Vector.toward(angle) * 4.6, 1.3, color) }
     })
+
     count += 1
   }
 }
@@ -36,6 +37,7 @@ pub fn draw(pen: Pen, rat: Rat) {
     tail = List.filled_by(7, i => {
       at(-17.0 - 4.5 * F64(i), 0.9 * F64(i) * (F64(rat.steps) * 0.15 - F64(i) * 0.7).sin())
     })
+
     ink.line(pen, tail, 2.8, pink)
     for side in [-1.0, 1.0] {
       ink.oval(pen, at(5.0 + 3.5 * side * stride, 11.5 * side), 3.6, 2.3, pink)

@@ -1,0 +1,148 @@
+// These play far into the last two dungeons, so they do it in a small window, where frames are
+// cheap.
+import test_tabs { BrowserTab, css, wait }
+import ./art/camera { Camera }
+import ./rules/game { Game }
+import ./rules/pilot
+import ./rules/plan { Lure }
+import ./rules/scent { Scent }
+import ./rules/swimming { Helm }
+import ./rules/vector { Vector }
+import ./visitor { canvas, keys_for, title_screen }
+
+with test_tabs
+
+// The pilot plays a game of its own, and presses the same keys in the page, six ticks at a time.
+fn play_along(tab: BrowserTab, edit game: Game, helm: fn(Game) -> Helm, is_done: fn(Game) -> Bool) {
+  var held = List<Text>()
+  tab.resize(320, 300)
+  while game.fate is :swallowed and game.seconds() < 100.0 and not is_done(game) {
+    choice = helm(game)
+    keys = keys_for(choice)
+    for key in held.filter(it => not keys.has(it)) { tab.key_up(key) }
+    for key in keys.filter(it => not held.has(it)) { tab.key_down(key) }
+    held = keys
+    wait(100ms)
+    for _ in 0..6 { _ = game.advance(choice) }
+  }
+
+  for key in held { tab.key_up(key) }
+
+  tab.resize(1184, 720)
+}
+
+fn enter(name: Str) -> BrowserTab {
+  tab = title_screen()
+  tab.click(css(".dungeons .name", text: name))
+  wait(200ms)
+  tab
+}
+
+fn through_the_vault(game: Game) -> Helm {
+  lock = game.locks[1]
+  if game.heart().distance_to(lock.mouth) < 120.0 { return pilot.dock(game, lock) }
+  if game.teeth == lock.teeth {
+    return pilot.herd(game, Scent(game.floor, lock.mouth - lock.inward * 40.0))
+  }
+
+  if game.winch is some(winch) and not winch.is_open() {
+    if game.heart().distance_to(winch.plate) < 190.0 { return pilot.lie_crosswise(game) }
+  }
+
+  anvil = game.anvils.first_where(it => {
+    game.teeth[it.cut.position] != it.cut.tooth and game.heart().distance_to(it.place) < 110.0
+  })
+
+  if anvil is some(it) { return pilot.reach_for(game, it.place) }
+
+  // After the cake, the nearest drain is back through the gate.
+  is_turning_back = game.heart().y > 400.0 and game.craving() is some(it) and it.place.y < 400.0
+  if not is_turning_back { return pilot.ride(game) }
+  pilot.herd(game, Scent(game.floor, game.anvils[1].place))
+}
+
+fn jar_of(game: Game, food: Lure) -> Vector? {
+  game.smells.first_where(smell => smell.lure == food and smell.keeping == :sealed)?.place
+}
+
+fn through_the_kitchen(game: Game) -> Helm {
+  if jar_of(game, :mushroom) is some(jar) { return pilot.reach_for(game, jar) }
+  if game.teeth != game.locks[1].teeth { return pilot.reach_for(game, game.anvils[0].place) }
+  if jar_of(game, :cheese) is some(jar) { return pilot.reach_for(game, jar) }
+  if game.heart().distance_to(game.locks[1].mouth) < 100.0 {
+    return pilot.dock(game, game.locks[1])
+  }
+
+  if game.heart().x < 520.0 and jar_of(game, :ham) is some(jar) {
+    return pilot.reach_for(game, jar)
+  }
+
+  Helm {}
+}
+
+test "winning The Vault leads on to the Kitchens" {
+  set_time_limit(240s)
+  tab = enter("The Vault")
+  var game = Game(dungeons.all[7])
+  tab.click("Wake the slime")
+  play_along(tab, edit game, it => through_the_vault(it), _ => false)
+  wait(3s)
+  expect tab.is_visible("Click!") and not tab.is_visible("Free at last!")
+  tab.click("Next dungeon")
+  expect tab.texts(css("h1")) == ["9The Larder"]
+}
+
+test "winning dungeon 12 is the end" {
+  set_time_limit(240s)
+  tab = enter("The Great Kitchen")
+  var game = Game(dungeons.all[11])
+  tab.click("Wake the slime")
+  play_along(tab, edit game, it => through_the_kitchen(it), _ => false)
+  wait(3s)
+  expect tab.is_visible("Free at last!") and not tab.is_visible("Next dungeon")
+  expect tab.is_visible("You opened The Great Kitchen in {narration.clock(game.ticks)}.")
+}
+
+fn color_at(tab: BrowserTab, game: Game, place: Vector) -> (Int, Int, Int) {
+  box = tab.bounding_box(canvas)
+  screen = Vector { x: box.width, y: box.height }
+  pixel = Camera.whole(game.floor.size(), screen).to_screen(place, screen)
+  color = tab.color_at(canvas, pixel.x, pixel.y)
+  (color.r, color.g, color.b)
+}
+
+// A rat's back is pale, unlike the floor. A jar's lid is red, and carried cake has pink icing.
+fn is_drawn_as_in(tab: BrowserTab, game: Game) -> Bool {
+  game.rats.all(rat => color_at(tab, game, rat.place - rat.facing * 10.0).0 > 150)
+    and game.smells.all(smell => match smell.keeping {
+      :sealed => color_at(tab, game, smell.place + Vector { x: 5.0, y: -22.0 }).0 > 200
+      :carried(rat) => {
+        mouth = smell.place + game.rats[rat].facing * 24.0
+        color_at(tab, game, mouth + Vector { y: -4.0 }).0 > 240
+      }
+      :loose => true
+    })
+}
+
+test "the rats wait for the slime to wake and stop in a pause, and R puts everything back" {
+  set_time_limit(240s)
+  tab = enter("The Great Kitchen")
+  start = Game(dungeons.all[11])
+  wait(5s)
+  expect is_drawn_as_in(tab, start)
+
+  var game = copy start
+  tab.click("Wake the slime")
+  play_along(tab, edit game, it => through_the_kitchen(it), it => it.ticks == 120)
+  tab.press("p")
+  wait(5s)
+  expect is_drawn_as_in(tab, game) and not is_drawn_as_in(tab, start)
+
+  tab.press("p")
+  play_along(tab, edit game, it => through_the_kitchen(it), it => it.rats[1].is_dazed())
+  expect game.rats[1].is_dazed() and jar_of(game, :cheese) is none
+  expect visitor.picture(tab) == "The slime is heading for the cake"
+  tab.press("r")
+  wait(3s)
+  expect is_drawn_as_in(tab, start) and visitor.picture(tab) == "The slime is asleep"
+}
