@@ -1,9 +1,12 @@
+import random
+import ./dungeons
 import ./floor { Cell }
 import ./game { Game }
 import ./pilot
-import ./plan { Plan, Route }
+import ./plan { Lure, Plan, Route }
+import ./scent { Scent }
 import ./smell { Keeping }
-import ./swimming { Helm }
+import ./swimming { Helm, Stroke, Turn }
 import ./vector { Vector }
 
 // Thirteen rows of open floor, with this one in the middle, as row 6.
@@ -174,4 +177,125 @@ test "a cheese that's dropped a tile beyond the plate raises the gate, and the r
   expect game.strengths()[0] > 0
   pilot.steer(edit game, _ => Helm {}, it => it.rats[0].place.x < 960.0 - 18.0)
   expect game.rats[0].place.x < 960.0 - 18.0 and game.seconds() < 25.0
+}
+
+// The model is written from the rules alone. It's told where the key, the slime and the rats have
+// got to, and works out what becomes of each piece of food.
+type Whereabouts = in_jar(Vector) | on_floor(Vector) | in_paws(Int) | eaten
+data Piece { lure: Lure, bites: Int, at: Whereabouts }
+data Model { pieces: List<Piece>, dazed_until: List<Int> }
+
+fn pieces_in(game: Game) -> List<Piece> {
+  game.smells.map(smell => Piece {
+    lure: smell.lure,
+    bites: smell.bites_left,
+    at: match smell.keeping {
+      :sealed => :in_jar(smell.place)
+      :loose => :on_floor(smell.place)
+      :carried(rat) => :in_paws(rat)
+    },
+  })
+}
+
+fn Piece.strength(self, game: Game) -> Int {
+  place = match @at {
+    :on_floor(it) => it
+    :in_paws(rat) => game.rats[rat].place
+    :in_jar(_) | :eaten => return 0
+  }
+
+  Scent(game.floor, place).strength_at(game.floor, game.heart(), @lure.potency)
+}
+
+// Returns the cracks, thefts and drops that should be heard.
+fn Model.follow(edit self, game: Game, helm: Helm) -> List<Event> {
+  var heard = List<Event>()
+  for edit piece in @pieces {
+    :in_jar(place) = piece.at else continue
+    if helm.stroke == :forward and game.pose().tip().distance_to(place) < 24.0 {
+      piece.at = :on_floor(place)
+      heard.push(:cracked(place))
+    }
+  }
+
+  for number, rat in game.rats {
+    if game.ticks <= @dazed_until[number] { continue }
+    for i in 0..@pieces.size {
+      :on_floor(place) = @pieces[i].at else continue
+      if @pieces[i].lure == :drain or @pieces.any(it => it.at == :in_paws(number)) { continue }
+      if place.distance_to(rat.place) < 18.0 and not game.belly.slime.skin.surrounds(place) {
+        @pieces[i].at = :in_paws(number)
+        heard.push(:stole(place))
+      }
+    }
+
+    for edit piece in @pieces {
+      if piece.at == :in_paws(number) and game.pose().touches(rat.place, 18.0) {
+        piece.at = :on_floor(rat.place)
+        @dazed_until[number] = game.ticks + 180
+        heard.push(:dropped(rat.place))
+      }
+    }
+  }
+
+  heard
+}
+
+fn Model.feed(edit self, game: Game) {
+  if game.fate is not :swallowed or (game.last_poke?.ticks_ago else 75) < 75 { return }
+  strengths = @pieces.map(piece => piece.strength(game))
+  edit piece = @pieces[strengths.find(strengths.max() else 0) else return]
+  if piece.at is :on_floor(place) and place.distance_to(game.heart()) < 30.0 {
+    piece.bites -= 1
+    if piece.bites == 0 { piece.at = :eaten }
+  }
+}
+
+// Four rats cross each other, the food and the jars, and one crosses the gate.
+const crowded = Plan {
+  name: "Test",
+  hint: "",
+  teeth: [:tall; 4],
+  locks: [],
+  routes: [
+    Route { corners: [(0, 3), (11, 3)] },
+    Route { corners: [(7, 0), (7, 6)], food: :cheese },
+    Route { corners: [(0, 0), (6, 6), (6, 1)] },
+    Route { corners: [(11, 5), (1, 5)], food: :ham },
+  ],
+  map: [
+    ".........=..", ".m....k..=..", "..C..H...=..", ".c.S_.M..=m.", "....K....=..", ".........=..",
+    ".........=..",
+  ],
+}
+
+test "however the keys are mashed, every piece of food is where the model has it, with its bites" {
+  set_time_limit(120s)
+  var kinds = Set<Text>()
+  plans = [crowded] + dungeons.all[8..]
+  for seed in 0..20 {
+    var game = Game(plans[max(0, seed - 15)]), dice = random.new(seed), helm = Helm {}
+    var model = Model { pieces: pieces_in(game), dazed_until: game.rats.map(_ => 0) }
+    while game.fate is :swallowed and game.seconds() < 30.0 {
+      if dice.below(30) == 0 {
+        helm = Helm { turn: Turn.all[dice.below(3)], stroke: Stroke.all[dice.below(3)] }
+      }
+
+      before = copy game.rats
+      events = game.advance(helm)
+      for i, rat in game.rats {
+        expect (rat.place == before[i].place) == (game.ticks <= model.dazed_until[i])
+      }
+
+      expect events.filter(it => it is :cracked(_) | :stole(_) | :dropped(_))
+        == model.follow(game, helm)
+      model.feed(game)
+      left = model.pieces.filter(piece => piece.at != :eaten)
+      expect pieces_in(game) == left
+      expect game.strengths().map(it => Int(it)) == left.map(piece => piece.strength(game))
+      for event in events { kinds.add(event.name) }
+    }
+  }
+
+  expect ["cracked", "stole", "dropped", "ate", "poked", "gate_opened"].all(it => kinds.has(it))
 }
