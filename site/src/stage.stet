@@ -2,6 +2,7 @@
 import browser
 import ./art/camera { Camera }
 import ./art/ink { Pen }
+import ./art/markers { Patch }
 import ./art/stonework
 import ./controls
 import ./narration
@@ -46,7 +47,29 @@ fn animate(canvas: HTMLCanvasElement) {
     begin_frame(canvas, pen, camera, screen)
     if stones is some(picture) { stonework.show(pen, picture) }
     session.scene.draw(pen, session.game)
+    if session.phase is :playing | :paused { draw_markers(canvas, pen, camera, screen) }
   }
+}
+
+fn draw_markers(canvas: HTMLCanvasElement, pen: Pen, camera: Camera, screen: Vector) {
+  pen.reset_transform()
+  pen.scale(pixel_density(), pixel_density())
+  for marker in markers.arrange(session.game, camera, screen, pads_over(canvas)) {
+    markers.draw(pen, marker)
+  }
+}
+
+// On a phone that's held sideways, the pads float over the picture.
+fn pads_over(canvas: HTMLCanvasElement) -> List<Patch> {
+  frame = canvas.get_bounding_client_rect()
+  var patches = List<Patch>()
+  for pad in document.query_selector_all(".pads button") {
+    box = pad.get_bounding_client_rect()
+    reach = Vector { x: box.width, y: box.height } / 2.0
+    patches.push(Patch { center: Vector { x: box.x - frame.x, y: box.y - frame.y } + reach, reach })
+  }
+
+  patches
 }
 
 // The camera shows the whole dungeon at first, and closes in as the slime nears a lock.
@@ -62,9 +85,11 @@ fn prefers_stillness() -> Bool {
   window.match_media("(prefers-reduced-motion: reduce)").matches
 }
 
+fn pixel_density() -> F64 { min(window.device_pixel_ratio, 2.0) }
+
 // Fits the canvas to the screen's pixels, wipes it, and sets the pen to the world's coordinates.
 fn begin_frame(canvas: HTMLCanvasElement, pen: Pen, camera: Camera, screen: Vector) {
-  density = min(window.device_pixel_ratio, 2.0)
+  density = pixel_density()
   width = (screen.x * density).to_int_clamped(1, 8000)
   height = (screen.y * density).to_int_clamped(1, 8000)
   if canvas.width != width { canvas.width = width }

@@ -1,4 +1,4 @@
-import test_tabs { becomes_true, css, role, wait }
+import test_tabs { BrowserTab, becomes_true, css, role, wait }
 import ./rules/dungeons
 import ./rules/game { Game }
 import ./rules/swimming { Helm }
@@ -118,4 +118,41 @@ test "flat against the west wall of Three Doors, the slime shows both eyes and i
   }
 
   expect dots.any(left => dots.any(right => right.x - left.x >= 40.0))
+}
+
+// The teeth of each door's marker on the picture's right edge, from the top down.
+fn marked_teeth(tab: BrowserTab) -> List<Text> {
+  box = tab.bounding_box(canvas)
+  enamels = [(blue, "short"), (cream, "middle"), (coral, "tall")]
+  var patterns = List<Text>()
+  for y in 0..box.height.to_int_clamped(0, 1000) {
+    var teeth = List<Text>()
+    for i in 0..4 {
+      color = tab.color_at(canvas, box.width - 51.0 + 7.6 * F64(i), F64(y))
+      enamel = enamels.first_where(it => it.0 == (color.r, color.g, color.b)) else break
+      teeth.push(enamel.1)
+    }
+
+    if teeth.size == 4 and patterns.last() != teeth.join(" ") { patterns.push(teeth.join(" ")) }
+  }
+
+  patterns
+}
+
+test "four seconds into Three Doors, a phone marks two doors with their teeth, and a laptop none" {
+  set_time_limit(120s)
+  is_phone = each(true, false)
+  tab = if is_phone { phone() } else { title_screen() }
+  tab.set_reduced_motion(false)
+  if not is_phone { tab.resize(1280, 760) }
+  tab.click(css(".dungeons .name", text: "Three Doors"))
+  tab.click("Wake the slime")
+  wait(4s)
+  expected: List<Text> = if is_phone {
+    ["middle short middle tall", "tall middle short middle"]
+  } else {
+    []
+  }
+
+  expect marked_teeth(tab) == expected
 }

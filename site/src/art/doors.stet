@@ -2,6 +2,7 @@
 import browser
 import ../rules/key { Pose, Teeth }
 import ../rules/lock { Lock }
+import ../rules/vector { Vector }
 import ./brass
 import ./ink { Pen, at }
 
@@ -21,8 +22,16 @@ pub fn draw(pen: Pen, lock: Lock, opened: F64, shake: F64) {
     lock_case(pen, lock.teeth)
   })
 
-  beside = at(lock.inward.y.abs(), lock.inward.x.abs()) * 142.0
+  beside = along_wall(lock) * 142.0
   ink.placed(pen, lock.mouth + lock.inward * 27.0 + beside, 0.0, 1.0, () => sign(pen, lock.teeth))
+}
+
+fn along_wall(lock: Lock) -> Vector { at(lock.inward.y.abs(), lock.inward.x.abs()) }
+
+// The middle of a door and its sign together, and how far they go from there, across and down.
+pub fn extent(lock: Lock) -> (Vector, Vector) {
+  along = along_wall(lock)
+  (lock.mouth + lock.inward * 27.0 + along * 61.0, along * 139.0 + at(along.y, along.x) * 41.0)
 }
 
 fn leaves(pen: Pen, opened: F64) {

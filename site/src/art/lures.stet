@@ -23,6 +23,17 @@ pub fn draw(pen: Pen, lure: Lure) {
   }
 }
 
+// A drain is larger than food, so here it's shrunk further, to the same size.
+pub fn draw_small(pen: Pen, lure: Lure, scale: F64) {
+  ink.placed(
+    pen,
+    at(0.0, 0.0),
+    0.0,
+    if lure == :drain { scale * 0.7 } else { scale },
+    () => draw(pen, lure),
+  )
+}
+
 fn mushroom(pen: Pen) {
   ink.slab(pen, -5.5, -2.0, 11.0, 18.0, 4.0, "#f3e6d0")
   pen.fill_style = "#b266e8"

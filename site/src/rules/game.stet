@@ -133,6 +133,12 @@ pub fn Game.craving(self) -> read Smell? {
   @smells[index]
 }
 
+// The smell that it's following, or that it would be if it weren't flinching.
+pub fn Game.strongest_smell(self) -> read Smell? {
+  :follow(index) = urge.choose(@strengths(), none) else return none
+  @smells[index]
+}
+
 // The velocity that the slime is trying for.
 fn Game.wanted_velocity(self) -> Vector {
   match @urge() {
