@@ -1,14 +1,13 @@
 // These play far into the last two dungeons, so they do it in a small window, where frames are
 // cheap.
 import test_tabs { BrowserTab, css, wait }
-import ./art/camera { Camera }
 import ./rules/game { Game }
 import ./rules/pilot
 import ./rules/plan { Lure }
 import ./rules/scent { Scent }
 import ./rules/swimming { Helm }
 import ./rules/vector { Vector }
-import ./visitor { canvas, keys_for, title_screen }
+import ./visitor { color_in, enter, keys_for }
 
 with test_tabs
 
@@ -29,13 +28,6 @@ fn play_along(tab: BrowserTab, edit game: Game, helm: fn(Game) -> Helm, is_done:
   for key in held { tab.key_up(key) }
 
   tab.resize(1184, 720)
-}
-
-fn enter(name: Str) -> BrowserTab {
-  tab = title_screen()
-  tab.click(css(".dungeons .name", text: name))
-  wait(200ms)
-  tab
 }
 
 fn through_the_vault(game: Game) -> Helm {
@@ -103,22 +95,14 @@ test "winning dungeon 12 is the end" {
   expect tab.is_visible("You opened The Great Kitchen in {narration.clock(game.ticks)}.")
 }
 
-fn color_at(tab: BrowserTab, game: Game, place: Vector) -> (Int, Int, Int) {
-  box = tab.bounding_box(canvas)
-  screen = Vector { x: box.width, y: box.height }
-  pixel = Camera.whole(game.floor.size(), screen).to_screen(place, screen)
-  color = tab.color_at(canvas, pixel.x, pixel.y)
-  (color.r, color.g, color.b)
-}
-
 // A rat's back is pale, unlike the floor. A jar's lid is red, and carried cake has pink icing.
 fn is_drawn_as_in(tab: BrowserTab, game: Game) -> Bool {
-  game.rats.all(rat => color_at(tab, game, rat.place - rat.facing * 10.0).0 > 150)
+  game.rats.all(rat => color_in(tab, game, rat.place - rat.facing * 10.0).0 > 150)
     and game.smells.all(smell => match smell.keeping {
-      :sealed => color_at(tab, game, smell.place + Vector { x: 5.0, y: -22.0 }).0 > 200
+      :sealed => color_in(tab, game, smell.place + Vector { x: 5.0, y: -22.0 }).0 > 200
       :carried(rat) => {
         mouth = smell.place + game.rats[rat].facing * 24.0
-        color_at(tab, game, mouth + Vector { y: -4.0 }).0 > 240
+        color_in(tab, game, mouth + Vector { y: -4.0 }).0 > 240
       }
       :loose => true
     })

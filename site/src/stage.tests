@@ -4,8 +4,8 @@ import ./rules/game { Game }
 import ./rules/swimming { Helm }
 import ./rules/vector { Vector }
 import ./visitor {
-  canvas, color_in_pantry, coral, dock_in_the_pantry, first_dungeon, hold, is_key_drawn_as_in,
-  phone, title_screen,
+  canvas, color_in, color_in_pantry, coral, dock_in_the_pantry, enter, first_dungeon, hold,
+  is_key_drawn_as_in, phone, title_screen,
 }
 
 with test_tabs
@@ -155,4 +155,31 @@ test "four seconds into Three Doors, a phone marks two doors with their teeth, a
   }
 
   expect marked_teeth(tab) == expected
+}
+
+fn after(dungeon: Int, steps: [(Helm, Int)]) -> Game {
+  var game = Game(dungeons.all[dungeon])
+  for (helm, ticks) in steps {
+    for _ in 0..ticks { _ = game.advance(helm) }
+  }
+
+  game
+}
+
+test "jammed in The Winch, the thought is a white cloud that's wider than a drain, with a trail" {
+  set_time_limit(120s)
+  tab = enter("The Winch")
+  hold(tab, "right", 500ms)
+  wait(9s)
+  game = after(4, [(Helm { turn: :right }, 30), (Helm {}, 540)])
+  expect game.jam is not none and game.craving()?.lure == :drain
+
+  cloud = game.heart() + Vector { x: -84.0, y: -116.0 }
+  paper = (248, 246, 255)
+  expect [-35.0, -22.0, 22.0, 35.0].all(x => color_in(tab, game, cloud + Vector { x }) == paper)
+  expect color_in(tab, game, cloud).0 < 130
+
+  // The largest puff is nearly half way to the face.
+  puff = cloud.mix(game.heart() + Vector { x: 20.0, y: -40.0 }, 0.45)
+  expect color_in(tab, game, puff) == paper
 }

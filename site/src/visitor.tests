@@ -1,7 +1,9 @@
 // Steps that the page's tests share.
 import test_tabs { BrowserTab, css, open_blank_tab, wait }
+import ./art/camera { Camera }
 import ./rules/game { Game }
 import ./rules/swimming { Helm }
+import ./rules/vector { Vector }
 
 pub const canvas = css("canvas")
 pub const coral = (255, 107, 129)
@@ -21,6 +23,22 @@ pub fn first_dungeon() -> BrowserTab {
   tab.click("Play")
   wait(200ms)
   tab
+}
+
+pub fn enter(name: Str) -> BrowserTab {
+  tab = title_screen()
+  tab.click(css(".dungeons .name", text: name))
+  wait(200ms)
+  tab
+}
+
+// The color at a place in a dungeon, while the camera shows the whole of it.
+pub fn color_in(tab: BrowserTab, game: Game, place: Vector) -> (Int, Int, Int) {
+  box = tab.bounding_box(canvas)
+  screen = Vector { x: box.width, y: box.height }
+  pixel = Camera.whole(game.floor.size(), screen).to_screen(place, screen)
+  color = tab.color_at(canvas, pixel.x, pixel.y)
+  (color.r, color.g, color.b)
 }
 
 // The color at a point in the first dungeon, which is 1104 by 480.

@@ -1,5 +1,6 @@
 // The slime's face, and the bubble that shows what it's thinking of.
 import browser
+import math { tau }
 import ../rules/floor { Floor }
 import ../rules/plan { Lure }
 import ../rules/skin { Skin }
@@ -116,11 +117,22 @@ fn mouth(pen: Pen, mood: Mood, seconds: F64) {
   }
 }
 
-pub fn draw_thought(pen: Pen, heart: Vector, lure: Lure, seconds: F64) {
-  bubble = heart + at(-92.0, -98.0 + 3.0 * (seconds * 2.2).sin())
-  paper = "rgb(240 238 255 / 0.92)"
-  ink.disc(pen, bubble + at(30.0, 31.0), 3.5, paper)
-  ink.disc(pen, bubble + at(21.0, 22.0), 5.5, paper)
-  ink.disc(pen, bubble, 22.0, paper)
-  ink.placed(pen, bubble, 0.0, if lure == :drain { 0.5 } else { 0.72 }, () => lures.draw(pen, lure))
+// A cloud, with a trail of puffs that leads down to the face.
+pub fn Face.draw_thought(self, pen: Pen, heart: Vector, lure: Lure, seconds: F64) {
+  cloud = heart + at(-84.0, -116.0 + 3.0 * (seconds * 2.2).sin())
+  lobes = List.filled_by(9, i => {
+    way = Vector.toward(tau * F64(i) / 9.0)
+    (cloud + at(way.x * 29.0, way.y * 17.0), 12.0 + 1.5 * F64(i % 3))
+  })
+
+  trail = [(0.45, 7.0), (0.59, 5.0), (0.7, 3.2)].map(
+    ((part, size)) => (cloud.mix(heart + @offset, part), size)
+  )
+
+  // The outlines all go first, so that only the outer edge of each lobe keeps one.
+  puffs = [(cloud, 24.0)] + lobes + trail
+  for (center, size) in puffs { ink.disc(pen, center, size + 2.0, "#4a4470") }
+  for (center, size) in puffs { ink.disc(pen, center, size, "#f8f6ff") }
+
+  ink.placed(pen, cloud, 0.0, 1.0, () => lures.draw_small(pen, lure, 0.72))
 }

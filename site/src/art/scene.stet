@@ -106,10 +106,11 @@ pub fn Scene.draw(self, pen: Pen, game: Game) {
     :swallowed => {
       @draw_slime(pen, game)
       for lock in game.locks { doors.draw_guide(pen, lock, game.pose(), @seconds) }
-      draw_key(pen, game)
       if game.craving() is some(smell) {
-        face.draw_thought(pen, @slime.heart, smell.lure, @seconds)
+        @face.draw_thought(pen, @slime.heart, smell.lure, @seconds)
       }
+
+      draw_key(pen, game)
     }
     :unlocked(lock) => {
       @draw_slime(pen, game)
