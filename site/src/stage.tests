@@ -183,3 +183,43 @@ test "jammed in The Winch, the thought is a white cloud that's wider than a drai
   puff = cloud.mix(game.heart() + Vector { x: 20.0, y: -40.0 }, 0.45)
   expect color_in(tab, game, puff) == paper
 }
+
+test "on open floor, the plate's dial is beside the gate, and not over the slime" {
+  set_time_limit(120s)
+  tab = enter("The Scullery")
+  hold(tab, "down", 10500ms)
+  hold(tab, "up", 900ms)
+  wait(2s)
+  game = Game(dungeons.all[10])
+  dial = (25, 18, 34)
+  expect color_in(tab, game, Vector { x: 648.0, y: 360.0 }) == dial
+  expect color_in(tab, game, Vector { x: 744.0, y: 168.0 }) != dial
+}
+
+test "a theft is ringed in red for a moment" {
+  set_time_limit(120s)
+  tab = enter("Stop, Thief!")
+  tab.click("Wake the slime")
+  game = Game(dungeons.all[9])
+  circle = List.filled_by(12, i => game.smells[1].place + Vector.toward(F64(i) * 0.52) * 35.0)
+  for (time, is_ringed) in [(2700ms, true), (1300ms, false)] {
+    wait(time)
+    reds = circle.map(it => color_in(tab, game, it)).count(((red, green, _)) => red > green + 70)
+    expect (reds > 8) == is_ringed
+  }
+}
+
+test "the wisps lead to a rat that has run off with the cheese, and no further" {
+  set_time_limit(120s)
+  tab = enter("Stop, Thief!")
+  tab.click("Wake the slime")
+  wait(9s)
+  game = after(9, [(Helm {}, 540)])
+
+  // It's running east. These patches are clear of its tail and its cheese.
+  for (offset, has_wisps) in [(-70.0, true), (70.0, false)] {
+    patch = List.filled_by(100, i => Vector { x: F64(i % 10) * 2.0, y: F64(i / 10) * 2.0 - 9.0 })
+    colors = patch.map(it => color_in(tab, game, game.rats[0].place + it + Vector { x: offset }))
+    expect colors.any(((red, _, low)) => red > low + 40) == has_wisps
+  }
+}

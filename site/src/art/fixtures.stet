@@ -1,7 +1,7 @@
 // The machinery and the treasure on the dungeon's floor.
 import browser
 import math { pi, tau }
-import ../rules/floor { Cell, tile }
+import ../rules/floor { Cell, Floor, tile }
 import ../rules/plan { Anvil }
 import ../rules/vector { Vector }
 import ../rules/winch { Winch }
@@ -30,10 +30,12 @@ pub fn draw_winch(pen: Pen, winch: Winch) {
   ink.ring(pen, winch.plate, 11.0, 4.0, "rgb({lamp})")
 }
 
-// A dial over the slime, which fills as the gate rises.
-pub fn draw_progress(pen: Pen, winch: Winch) {
+// A dial that fills as the gate rises. It's on the wall over the plate, or by the gate if the plate
+// is on open floor, where it would hide the key.
+pub fn draw_progress(pen: Pen, winch: Winch, floor: Floor) {
   if winch.is_open() or winch.lift() == 0.0 { return }
-  center = winch.plate - at(0.0, tile)
+  above = Cell.at(winch.plate).moved(0, -1)
+  center = (if floor.is_open(above) { winch.gate[0].moved(-1, 0) } else { above }).center()
   ink.disc(pen, center, 19.0, "#191222")
   pen.begin_path()
   pen.arc(center.x, center.y, 12, -pi / 2.0, tau * winch.lift() - pi / 2.0)

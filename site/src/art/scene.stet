@@ -119,7 +119,7 @@ pub fn Scene.draw(self, pen: Pen, game: Game) {
     :drained(drain) => @draw_draining(pen, game, drain)
   }
 
-  if game.winch is some(winch) { fixtures.draw_progress(pen, winch) }
+  if game.winch is some(winch) { fixtures.draw_progress(pen, winch, game.floor) }
   for rat in game.rats.filter(rat => rat.is_dazed()) { rats.draw_stars(pen, rat, @seconds) }
   for antic in @antics {
     draw_antic(pen, antic.event, (@seconds - antic.began) / antic_seconds)
