@@ -75,6 +75,11 @@ fn door_patch(lock: Lock, camera: Camera, screen: Vector) -> Patch {
 
 // A marker is left out only if there's no room for it anywhere round the edge.
 fn spread_out(targets: [Target], screen: Vector, avoided: [Patch]) -> List<Marker> {
+  claim every i, marker in result {
+    (every other in avoided { not other.overlaps(marker.patch) })
+      and every j in 0..i { not result[j].patch.overlaps(marker.patch) }
+  }
+
   var markers = List<Marker>()
   for target in targets {
     reach = plaque_reach(target.subject) + at(arrow_length, arrow_length)

@@ -3,7 +3,7 @@ import ./belly { Belly }
 import ./floor { Cell, Floor, Gap }
 import ./key { Pose, Teeth, Tooth }
 import ./lock { Lock, Refusal }
-import ./pilfering
+import ./pilfering { are_fresh, are_well_kept, has_had_turn, is_out_of_reach }
 import ./plan { Anvil, Lure, Plan }
 import ./rat { Rat }
 import ./scent { Scent }
@@ -72,8 +72,8 @@ pub type Game {
       and lock.is_at_mouth(@belly.key.pose.tip())
       and lock.is_lined_up(@belly.key.pose)
   }
-  // No scent is stale: each has spread over the floor as it is now.
-  claim every smell in @smells { identical(smell.scent, Scent(@floor, smell.place)) }
+  claim are_fresh(@smells, @floor)
+  claim are_well_kept(@smells, @rats)
   // Once the game is over, nothing changes how it ended.
   claim every pub method {
     if old @fate is not :swallowed { identical(self, old self) }
@@ -118,11 +118,18 @@ pub fn Game.seconds(self) -> F64 { F64(@ticks) / F64(ticks_per_second) }
 
 // How strong each smell is where the slime is.
 pub fn Game.strengths(self) -> List<Size> {
+  // Sealed food has no smell, and the rest smells the same whether or not a rat has it.
+  claim result.size == @smells.size and every i, smell in @smells {
+    unsealed = smell.scent.strength_at(@floor, @heart(), smell.lure.potency)
+    result[i] == if smell.keeping == :sealed { 0 } else { unsealed }
+  }
+
   @smells.map(smell => smell.strength_at(@floor, @heart()))
 }
 
 pub fn Game.urge(self) -> Urge {
   claim urge.obeys(result, @strengths(), @last_poke)
+  claim if result is :follow(index) { @smells[index].keeping != :sealed }
 
   urge.choose(@strengths(), @last_poke)
 }
@@ -181,7 +188,22 @@ pub fn Game.advance(edit self, helm: Helm) -> List<Event> {
   }
 
   // A flinching slime eats nothing.
-  claim if @is_flinching() { are_same_but_for_scent(@smells, old @smells) }
+  claim if @is_flinching() {
+    @smells.size == old @smells.size and every i, smell in old @smells {
+      @smells[i].lure == smell.lure and @smells[i].bites_left == smell.bites_left
+    }
+  }
+
+  // No food is copied or lost. A piece goes only with its last bite, and the rest keep their order.
+  claim if was_on {
+    any gone in 0..=old @smells.size { accounts_for(@smells, old @smells, gone, @paddled(helm)) }
+  }
+
+  claim if was_on {
+    (every smell in @smells { is_out_of_reach(smell, @belly) })
+      and @rats.size == old @rats.size
+      and every i, rat in old @rats { has_had_turn(@rats[i], rat, @belly) }
+  }
 
   var events = List<Event>()
   if @fate is not :swallowed { return events }
@@ -197,15 +219,67 @@ pub fn Game.advance(edit self, helm: Helm) -> List<Event> {
     @crack_jars(edit events)
   }
 
+  spec thrust = @paddled(helm)
+  prove are_unbitten(@smells, old @smells, thrust)
   @touch_things(edit events)
   @wind_gate(edit events)
+  prove are_unbitten(@smells, old @smells, thrust)
   pilfering.move_rats(edit @rats, edit @smells, @floor, @belly, edit events)
+  prove are_unbitten(@smells, old @smells, thrust)
   @try_locks(edit events)
-  if @fate is :swallowed { @feed(edit events) }
+  prove @is_over_drain(@smells) == @is_over_drain(old @smells)
+  spec unfed = @smells
+  prove accounts_for(unfed, old @smells, unfed.size, thrust)
+  if @fate is :swallowed {
+    @feed(edit events)
+    prove every gone in 0..=unfed.size {
+      if accounts_for(@smells, unfed, gone, none) {
+        accounts_for(@smells, old @smells, gone, thrust)
+      }
+    }
+
+    prove any gone in 0..=unfed.size { accounts_for(@smells, old @smells, gone, thrust) }
+  }
+
+  prove identical(thrust, @paddled(helm))
   events
 }
 
-spec fn tells_of_win(events: [Event]) -> Bool { events.any(event => event is :unlocked(_)) }
+pub spec fn tells_of_win(events: [Event]) -> Bool { events.any(event => event is :unlocked(_)) }
+
+// How the key is lying, if it's being paddled forward.
+spec fn Game.paddled(self, helm: Helm) -> Pose? {
+  if helm.stroke == :forward { @pose() } else { none }
+}
+
+// A jar stays as it is until the tip is paddled into it, and is never sealed again. Neither a jar
+// nor a drain ever moves.
+spec fn is_same_piece(now: Smell, before: Smell, thrust: Pose?) -> Bool {
+  stays_sealed =
+    before.keeping == :sealed and not (thrust is some(pose) and before.is_jar_at_tip(pose))
+  now.lure == before.lure
+    and (now.keeping == :sealed) == stays_sealed
+    and (not (stays_sealed or before.lure == :drain) or identical(now.place, before.place))
+}
+
+spec fn are_unbitten(now: [Smell], before: [Smell], thrust: Pose?) -> Bool {
+  now.size == before.size and every i, smell in before {
+    is_same_piece(now[i], smell, thrust) and now[i].bites_left == smell.bites_left
+  }
+}
+
+// `gone` is the position of the piece that has been eaten up, or is past the end if none has. Food
+// never regains a bite, and loses one only if it's loose.
+spec fn accounts_for(now: [Smell], before: [Smell], gone: Int, thrust: Pose?) -> Bool {
+  is_one_gone = gone < before.size
+  now.size == before.size - (if is_one_gone { 1 } else { 0 })
+    and (not is_one_gone or before[gone].bites_left == 1)
+    and every i, smell in now {
+      was = before[if i < gone { i } else { i + 1 }]
+      is_bitten = smell.keeping == :loose and smell.bites_left == was.bites_left - 1
+      is_same_piece(smell, was, thrust) and (is_bitten or smell.bites_left == was.bites_left)
+    }
+}
 
 // A jammed slime bounces, so a jam begins when it strains and goes on while the key is caught.
 fn Game.note_jam(edit self, edit events: List<Event>) {
@@ -258,9 +332,24 @@ fn Game.poke(edit self, edit events: List<Event>) {
   events.push(:poked(spot))
 }
 
+spec fn cracked_by(pose: Pose, smell: Smell) -> Smell {
+  if smell.is_jar_at_tip(pose) { Smell { ..smell, keeping: :loose } } else { smell }
+}
+
 fn Game.crack_jars(edit self, edit events: List<Event>) {
+  require @fate is :swallowed
+
+  claim @smells.size == old @smells.size
+    and every i, smell in old @smells { identical(@smells[i], cracked_by(@pose(), smell)) }
+  claim identical(self, Game { ..old self, smells: @smells })
+  claim tells_of_win(events) == old tells_of_win(events)
+
   pose = @pose()
-  for edit smell in @smells {
+  for at, edit smell in @smells {
+    invariant @smells.size == old @smells.size and every i, before in old @smells {
+      identical(@smells[i], if i < at { cracked_by(pose, before) } else { before })
+    }
+
     if smell.is_jar_at_tip(pose) {
       smell.keeping = :loose
       events.push(:cracked(smell.place))
@@ -388,12 +477,17 @@ fn Game.feed(edit self, edit events: List<Event>) {
 
   claim (@fate is :drained(_)) == @is_over_drain(old @smells)
   claim if @is_flinching() { identical(@smells, old @smells) }
+  claim any gone in 0..=old @smells.size { accounts_for(@smells, old @smells, gone, none) }
   claim identical(self, Game { ..old self, fate: @fate, smells: @smells })
   claim @fate is not :unlocked(_) and tells_of_win(events) == old tells_of_win(events)
 
-  // It takes one bite of the smell that it's following, once it's there, and touches no other.
+  // It takes one bite of the smell that it's following, once it's there and if that's loose, and
+  // touches no other.
   spec before = old @smells
-  claim if @fate is :swallowed and old @urge() is :follow(index) and @is_over(before[index]) {
+  claim if @fate is :swallowed
+      and old @urge() is :follow(index)
+      and @is_over(before[index])
+      and before[index].keeping == :loose {
     bitten = Smell { ..before[index], bites_left: before[index].bites_left - 1 }
     if bitten.bites_left == 0 {
       identical(@smells, before[..index] + before[index + 1..])
@@ -404,6 +498,7 @@ fn Game.feed(edit self, edit events: List<Event>) {
     identical(@smells, before)
   }
 
+  prove accounts_for(@smells, before, before.size, none)
   heart = @heart()
   for smell in @smells {
     if smell.lure == :drain and heart.distance_to(smell.place) < bite_range {
@@ -416,6 +511,12 @@ fn Game.feed(edit self, edit events: List<Event>) {
   index = @meal() else return
   @smells[index].bites_left -= 1
   if @smells[index].bites_left == 0 { events.push(:ate(@smells.remove(index).place)) }
+  prove accounts_for(
+    @smells,
+    before,
+    if @smells.size < before.size { index } else { before.size },
+    none,
+  )
 }
 
 // Which of the smells the slime is eating. It can't get a bite of what a rat is carrying.

@@ -16,8 +16,16 @@ pub fn Scent.new(floor: Floor, source: Vector) -> Scent {
   Scent { source, distances: distances_to(floor, Cell.at(source)) }
 }
 
+// It's just as it would be if it had spread from this source, over this floor, a moment ago.
+pub spec fn Scent.is_fresh(self, floor: Floor, source: Vector) -> Bool {
+  identical(self, Scent { source, distances: distances_to(floor, Cell.at(source)) })
+}
+
 // Spreading is too slow to do in every tick, and is needed only when the source changes tiles.
 pub fn Scent.move_to(edit self, floor: Floor, source: Vector) {
+  proved require @is_fresh(floor, @source)
+  claim @is_fresh(floor, source)
+
   if Cell.at(source) != Cell.at(@source) { @distances = distances_to(floor, Cell.at(source)) }
   @source = source
 }

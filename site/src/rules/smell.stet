@@ -22,6 +22,8 @@ pub fn Smell.strength_at(self, floor: Floor, point: Vector) -> Size {
 }
 
 pub fn Smell.move_to(edit self, floor: Floor, place: Vector) {
+  proved require @scent.is_fresh(floor, @place)
+
   @place = place
   @scent.move_to(floor, place)
 }
