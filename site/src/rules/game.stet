@@ -219,6 +219,7 @@ pub fn Game.advance(edit self, helm: Helm) -> List<Event> {
     @crack_jars(edit events)
   }
 
+  // Nothing is bitten before the slime feeds. Saying so after each step keeps the proof quick.
   spec thrust = @paddled(helm)
   prove are_unbitten(@smells, old @smells, thrust)
   @touch_things(edit events)
@@ -229,18 +230,8 @@ pub fn Game.advance(edit self, helm: Helm) -> List<Event> {
   @try_locks(edit events)
   prove @is_over_drain(@smells) == @is_over_drain(old @smells)
   spec unfed = @smells
-  prove accounts_for(unfed, old @smells, unfed.size, thrust)
-  if @fate is :swallowed {
-    @feed(edit events)
-    prove every gone in 0..=unfed.size {
-      if accounts_for(@smells, unfed, gone, none) {
-        accounts_for(@smells, old @smells, gone, thrust)
-      }
-    }
-
-    prove any gone in 0..=unfed.size { accounts_for(@smells, old @smells, gone, thrust) }
-  }
-
+  if @fate is :swallowed { @feed(edit events) }
+  proof feeding_adds_up(@smells, unfed, old @smells, thrust)
   prove identical(thrust, @paddled(helm))
   events
 }
@@ -279,6 +270,19 @@ spec fn accounts_for(now: [Smell], before: [Smell], gone: Int, thrust: Pose?) ->
       is_bitten = smell.keeping == :loose and smell.bites_left == was.bites_left - 1
       is_same_piece(smell, was, thrust) and (is_bitten or smell.bites_left == was.bites_left)
     }
+}
+
+// If the rest of a tick bites nothing, then whatever accounts for the feeding accounts for it all.
+proof fn feeding_adds_up(fed: [Smell], unfed: [Smell], before: [Smell], thrust: Pose?) {
+  require are_unbitten(unfed, before, thrust)
+  require identical(fed, unfed)
+    or any gone in 0..=unfed.size { accounts_for(fed, unfed, gone, none) }
+  claim any gone in 0..=before.size { accounts_for(fed, before, gone, thrust) }
+
+  prove accounts_for(unfed, before, before.size, thrust)
+  prove every gone in 0..=unfed.size {
+    if accounts_for(fed, unfed, gone, none) { accounts_for(fed, before, gone, thrust) }
+  }
 }
 
 // A jammed slime bounces, so a jam begins when it strains and goes on while the key is caught.

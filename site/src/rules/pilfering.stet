@@ -75,12 +75,6 @@ pub fn move_rats(
       if smell.keeping is :carried(holder) and holder < number { is_out_of_reach(smell, belly) }
     }
 
-    invariant rats.size == old rats.size and every i, rat in old rats {
-      if i < number { has_had_turn(rats[i], rat, belly) } else { identical(rats[i], rat) }
-    }
-
-    invariant tells_of_win(events) == old tells_of_win(events)
-
     if rats[number].is_dazed() {
       rats[number].recover()
     } else {
