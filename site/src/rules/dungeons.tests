@@ -256,3 +256,30 @@ test "the pilot wins each of the first eight dungeons on the very tick that it a
   ticks = all[..8].map(plan => play(plan.name).ticks)
   expect ticks == [475, 898, 2321, 519, 1414, 1705, 1083, 2622]
 }
+
+// A digest of where the key and the slime are on every tick of a minute of random play.
+fn digest_of_play(plan: Plan) -> u64 {
+  var game = Game(plan), dice = random.new(7), digest = u64(0)
+  while game.fate is :swallowed and game.seconds() < 60.0 {
+    helm = Helm { turn: Turn.all[dice.below(3)], stroke: Stroke.all[dice.below(3)] }
+    for _ in 0..dice.below(60) {
+      events = game.advance(helm)
+      (key, slime) = (game.belly.key, game.belly.slime)
+      places = [key.pose.center, key.velocity, slime.heart, slime.skin.point(game.ticks)]
+      numbers = places.flat_map(it => [it.x, it.y]) + [key.pose.angle, key.spin, F64(events.size)]
+      for number in numbers { digest = (digest *% 1099511628211) +% number.bits() }
+    }
+  }
+
+  digest
+}
+
+// These are from before the key could be squared up.
+test "an attempt with no squaring up plays as it always has, to the last bit of every tick" {
+  set_time_limit(120s)
+  expect all.map(plan => digest_of_play(plan)) == [
+    15465815621259370806, 7173752194749854590, 7614675373633859897, 2840529332394333560,
+    13104501723074150841, 7030397635397226663, 3791068111330960785, 18411442817874897296,
+    271277210028731827, 5649614966225181165, 12501404479238324178, 2118455199455340226,
+  ]
+}
