@@ -64,6 +64,7 @@ fn tones_for(event: Event) -> List<Tone> {
   claim not result.is_empty() and result.all(tone => tone.volume > 0.01 and tone.length > 0.1)
 
   match event {
+    :squared => [Tone { from: 1500.0, to: 500.0, length: 0.11, wave: :triangle, volume: 0.09 }]
     :poked(spot) => {
       // The pitch varies with the spot, so that a run of pokes sounds like giggling.
       pitch = 300.0 + (spot.x + spot.y).floor_mod(90.0)

@@ -90,7 +90,7 @@ fn Scene.splash(edit self, event: Event) {
     :took_gem(place) => @sparks.burst(place, 24, 3.5, "150 220 255")
     :refused(lock) => @sparks.burst(lock.mouth, 10, 2.6, "255 110 110")
     :unlocked(lock) => @sparks.burst(lock.mouth, 70, 7.0, "255 220 120")
-    :drained => {}
+    :squared | :drained => {}
   }
 }
 

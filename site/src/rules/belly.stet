@@ -52,6 +52,10 @@ pub fn Belly.advance(
   if not is_wedged { key.yield_to_skin(slime.skin) }
   key.yield_to_walls(floor)
   slime.skin.stretch_over(key.pose)
+  if helm.squares_up {
+    key.snap_to(@key.pose.nearest_square(), edit slime.skin, floor)
+  }
+
   @accept(slime, key)
 }
 

@@ -33,6 +33,7 @@ pub type Fate = swallowed | unlocked(lock: Lock) | drained(drain: Vector)
 
 // Something that's worth a sound or a splash.
 pub type Event =
+  | squared
   | poked(spot: Vector)
   | ate(place: Vector)
   | cracked(place: Vector)
@@ -212,7 +213,8 @@ pub fn Game.advance(edit self, helm: Helm) -> List<Event> {
   if edit @last_poke is some(poke) and poke.ticks_ago < flinch_ticks { poke.ticks_ago += 1 }
 
   // If the belly refuses a tick, the slime and the key just stay where they were.
-  _ = @belly.advance(@floor, @gaps, @wanted_velocity(), helm, @seconds())
+  has_moved = @belly.advance(@floor, @gaps, @wanted_velocity(), helm, @seconds())
+  if has_moved and helm.squares_up { events.push(:squared) }
   @note_jam(edit events)
   if helm.stroke == :forward {
     @poke(edit events)

@@ -1,4 +1,5 @@
 import random
+import ./dungeons
 import ./pilot
 import ./swimming { Stroke, Turn }
 
@@ -445,4 +446,153 @@ test "with only jars about, the slime rests, even on top of one" {
   game.smells.push(Smell(game.floor, :cake, game.heart(), :sealed))
   expect run(edit game, Helm {}, 60).is_empty() and game.urge() == :rest
   expect bites_left(game) == [240, 420, 300, 300, 300]
+}
+
+const square_up = Helm { squares_up: true }
+
+// From 0 up to 360, clockwise from east.
+fn degrees(game: Game) -> F64 { game.pose().angle.to_degrees().floor_mod(360.0) }
+
+fn resting_at(angle_in_degrees: F64) -> Game {
+  var game = hall("#.........S.........#")
+  game.belly = Belly(game.heart(), angle_in_degrees.to_radians())
+  game
+}
+
+test "the key snaps about its middle to the nearest of east, south, west and north, with no poke" {
+  (from, to) = each(
+    (44.0, 0.0),
+    (45.0, 90.0),
+    (200.0, 180.0),
+    (226.0, 270.0),
+    (315.0, 0.0),
+    (-45.0, 0.0),
+    (1180.0, 90.0),
+    (270.0, 270.0),
+  )
+  var game = resting_at(from), unpressed = resting_at(from)
+  expect game.advance(square_up) == [:squared] and unpressed.advance(Helm {}).is_empty()
+  expect degrees(game) == to and game.pose().center == unpressed.pose().center
+}
+
+test "after any number of turns either way, halfway goes clockwise, and just short of it doesn't" {
+  quarters = each(-41..=41)
+  (past, gained) = each((45.0, 1), (44.999, 0))
+  var game = resting_at(90.0 * F64(quarters) + past)
+  _ = game.advance(square_up)
+  expect degrees(game) == 90.0 * F64((quarters + gained).floor_mod(4))
+}
+
+test "a turning key snaps to what was nearest at the press, loses its spin, and then turns afresh" {
+  var game = resting_at(1.0)
+  _ = run(edit game, Helm { turn: :right }, 16)
+  expect 41.0 < degrees(game) < 45.0
+
+  // It would have passed halfway in this tick.
+  var unpressed = copy game
+  _ = unpressed.advance(Helm { turn: :right })
+  expect degrees(unpressed) > 45.0
+
+  expect game.advance(Helm { turn: :right, squares_up: true }) == [:squared]
+  expect degrees(game) == 0.0
+  (turn, turned) = each((Turn.straight, 0.0), (Turn.right, 0.8))
+  expect game.advance(Helm { turn }).is_empty() and degrees(game).is_near(turned, 0.01)
+}
+
+test "a paddling key keeps its speed through a snap, and goes on the way that it now faces" {
+  var game = resting_at(30.0)
+  _ = run(edit game, Helm { stroke: :forward }, 10)
+  var unpressed = copy game
+  _ = game.advance(Helm { stroke: :forward, squares_up: true })
+  _ = unpressed.advance(Helm { stroke: :forward })
+  expect game.belly.key.velocity == unpressed.belly.key.velocity
+  expect game.pose().center == unpressed.pose().center
+
+  _ = run(edit game, Helm { stroke: :forward }, 15)
+  expect game.belly.key.velocity.angle().abs() < 0.1
+}
+
+test "a snap that swings the tip onto the skin and a jar pokes and cracks only if it's paddling" {
+  var game = about_to_poke()
+  _ = run(edit game, Helm { turn: :right }, 14)
+  _ = run(edit game, Helm {}, 8)
+  expect 40.0 < degrees(game) < 45.0
+  game.smells = [Smell(game.floor, :ham, game.pose().center + east * 60.0, :sealed)]
+  expect not game.smells[0].is_jar_at_tip(game.pose())
+
+  stroke = each(Stroke.drift, Stroke.backward, Stroke.forward)
+  events = game.advance(Helm { stroke, squares_up: true })
+  expect game.belly.key.skin_at_tip(game.belly.slime.skin) is not none
+  expect game.smells[0].place.distance_to(game.pose().tip()) < 24.0
+  if stroke == :forward {
+    expect events is [:squared, :poked(_), :cracked(_)]
+  } else {
+    expect events == [:squared] and keepings(game) == [:sealed]
+  }
+}
+
+test "a key that's too slanted for a lock is let in once it has been squared up" {
+  var game = at_lock([:tall; 4])
+  game.belly = Belly(Vector { x: 202.0, y: 92.0 }, (-52.0).to_radians())
+  expect game.advance(Helm {}) == [:refused(game.locks[0])] and game.rebuff()?.reason == :slanted
+  expect game.advance(square_up) == [:squared, :unlocked(game.locks[0])]
+  expect game.advance(square_up).is_empty()
+}
+
+test "squaring up leaves a jammed key jammed, until it has been turned past halfway" {
+  var game = two_rooms()
+  game.belly = Belly(game.heart(), north.angle())
+  _ = run(edit game, Helm {}, 600)
+  expect run(edit game, square_up, 60).all(event => event == :squared) and game.jam is not none
+
+  pilot.steer(edit game, _ => Helm { turn: :right }, it => slant(it) < 44.0)
+  _ = game.advance(square_up)
+  expect degrees(game) == 0.0 and game.jam is none
+  expect run(edit game, Helm {}, 200).is_empty() and game.pose().center.x > 430.0
+}
+
+// Tries a press on every third tick of random play, and goes on from one in twelve of them.
+fn square_up_all_over(take game: Game, edit dice: random.Rng, seconds: F64) {
+  compass = [east, north * -1.0, east * -1.0, north]
+  var helm = Helm {}
+  while game.fate is :swallowed and game.seconds() < seconds {
+    if dice.below(12) == 0 {
+      helm = Helm { turn: Turn.all[dice.below(3)], stroke: Stroke.all[dice.below(3)] }
+    }
+
+    nearest = compass.max_by(way => way.dot(game.pose().facing())) else east
+    var pressed = copy game
+    expect pressed.advance(Helm { ..helm, squares_up: true }).count(it => it == :squared) == 1
+    expect pressed.pose().facing().distance_to(nearest) < 1e-15 and pressed.belly.key.spin == 0.0
+    expect pressed.pose().beads().all(bead => game.floor.eject(bead, 13.0) == bead)
+
+    // Only a wall shifts the key, and by no more than an end of its spine has swung.
+    expect not game.advance(helm).has(:squared)
+    shift = pressed.pose().center.distance_to(game.pose().center)
+    around = compass.map(way => game.pose().center + way * 10.0)
+    is_by_wall = around.any(it => game.floor.eject(it, 44.0) != it)
+    expect shift <= if is_by_wall { 26.0 } else { 0.0 }
+
+    // The skin ripples all the time, so it stands still only if a tick was refused.
+    if dice.below(12) == 0 { game = pressed }
+    for _ in 0..2 {
+      before = copy game.belly.slime.skin.points
+      _ = game.advance(helm)
+      expect game.fate is not :swallowed or game.belly.slime.skin.points != before
+    }
+  }
+}
+
+test "anywhere in any dungeon, a press squares the key at once, clear of the walls" {
+  set_time_limit(120s)
+  number = each(0..dungeons.all.size)
+  var dice = random.new(number)
+  square_up_all_over(Game(dungeons.all[number]), edit dice, 40.0)
+}
+
+test "so it does in a gap, with the key trailing in the slime's tail" {
+  set_time_limit(120s)
+  var game = two_rooms(), dice = random.new(each(0..16))
+  pilot.steer(edit game, _ => Helm { stroke: :backward }, it => it.heart().x > 330.0)
+  square_up_all_over(game, edit dice, 15.0)
 }

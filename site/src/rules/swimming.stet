@@ -15,6 +15,9 @@ const turn_speed = 0.056
 const steady = 9000.0
 const nimble = 700.0
 
+// In each step of a snap, the key turns no more than a player can turn it in a tick.
+const snap_steps = 16
+
 pub table Turn | sign: F64 {
   left         | -1.0
   straight     | 0.0
@@ -27,8 +30,8 @@ pub table Stroke | speed: F64 {
   backward       | -back_paddle_speed
 }
 
-// What the player is doing.
-pub data Helm { turn: Turn = :straight, stroke: Stroke = :drift }
+// What the player is doing in one tick.
+pub data Helm { turn: Turn = :straight, stroke: Stroke = :drift, squares_up: Bool = false }
 
 // Turns toward a direction, and paddles once the key is roughly facing it.
 pub fn Helm.toward(pose: Pose, direction: Vector) -> Helm {
@@ -80,6 +83,28 @@ pub fn Swimmer.yield_to_walls(edit self, floor: Floor) {
     (bead, push) = contacts.max_by(contact => contact.1.length()) else return
     if push.length() < 0.01 { return }
     @shove(bead, push, inertia)
+  }
+}
+
+// Turns the key to an angle all at once, and stops its spin. It gets there by small steps, pushing
+// the skin ahead of it, since in one leap an end could jump the skin or land deep in a wall.
+pub fn Swimmer.snap_to(edit self, angle: F64, edit skin: Skin, floor: Floor) {
+  turn = @pose.facing().angle_to(Vector.toward(angle))
+  for steps_left in reverse 0..snap_steps {
+    @pose.angle = angle - turn * F64(steps_left) / F64(snap_steps)
+    @slide_off_walls(floor)
+    skin.stretch_over(@pose)
+  }
+
+  @spin = 0.0
+}
+
+fn Swimmer.slide_off_walls(edit self, floor: Floor) {
+  for _ in 0..8 {
+    push = @pose.beads().map(bead => floor.eject(bead, sleeve) - bead).max_by(it => it.length())
+      else return
+    if push.length() < 0.01 { return }
+    @pose.center += push
   }
 }
 
