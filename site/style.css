@@ -65,9 +65,11 @@ main { height: 100dvh; outline: none; }
 .ribbon { display: flex; gap: 0.3rem; color: #575074; }
 .ribbon .earned { color: var(--brass); }
 
-/* On a laptop, the name goes on one line to leave room for all the dungeons. */
+/* On a laptop, the name goes on one line and the gaps close up, to leave room for all the dungeons. */
 @media (height < 54rem) and (orientation: landscape) {
+  .menu { row-gap: 0.8rem; }
   .menu h1 { max-width: none; font-size: 2.5rem; }
+  .menu .instructions { row-gap: 0.2rem; }
 }
 
 @media (width < 56rem) and (orientation: portrait) {

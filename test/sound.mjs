@@ -59,6 +59,51 @@ await listen(async tab => {
   assert.equal(await tab.read("tones"), 0, "a muted poke starts no tone");
 });
 
+const space = tab => tab.press(" ", "Space");
+
+// Takes some steps, lets the game run on for a third of a second, and counts the tones.
+async function tonesFrom(tab, steps) {
+  await tab.read("tones = 0");
+  await steps();
+  const clock = "parseFloat(document.querySelector('.clock').textContent)";
+  await tab.until(`${clock} > ${await tab.read(clock) + 0.3}`);
+  return tab.read("tones");
+}
+
+// These all come in one task, so no tick passes between them.
+const pressAtOnce = (tab, ...keys) => tab.read(`
+  for (const [key, code] of ${JSON.stringify(keys)}) {
+    for (const type of ["keydown", "keyup"]) document.body.dispatchEvent(new KeyboardEvent(type, { key, code, bubbles: true }));
+  }`);
+
+// Squaring up makes one click. Each check starts afresh, long before anything else sounds.
+await listen(async tab => {
+  const [spaceKey, p, r] = [[" ", "Space"], ["p", "KeyP"], ["r", "KeyR"]];
+  const holdSpace = async () => {
+    await tab.key("keyDown", ...spaceKey);
+    for (let i = 0; i < 3; i++) {
+      await tab.read("new Promise(requestAnimationFrame)");
+      await tab.send("Input.dispatchKeyEvent", { type: "keyDown", key: " ", code: "Space", autoRepeat: true });
+    }
+
+    await tab.key("keyUp", ...spaceKey);
+  };
+  const checks = [
+    ["a press", 1, () => space(tab)],
+    ["a held press", 1, holdSpace],
+    ["a press, and then a pause", 0, () => pressAtOnce(tab, spaceKey, p, p)],
+    ["a press, and then a new attempt", 0, () => pressAtOnce(tab, spaceKey, r).then(() => tab.click(".hint button"))],
+    ["a muted press", 0, () => tab.press("m", "KeyM").then(() => space(tab))],
+  ];
+
+  await tab.click(".start button");
+  for (const [name, clicks, steps] of checks) {
+    await tab.press(...r);
+    assert.equal(await tonesFrom(tab, () => space(tab)), 0, "waking the slime makes no click");
+    assert.equal(await tonesFrom(tab, steps), clicks, name);
+  }
+});
+
 async function tap(tab, selector) {
   await tab.send("Input.dispatchTouchEvent", { type: "touchStart", touchPoints: [await tab.middleOf(selector)] });
   await tab.send("Input.dispatchTouchEvent", { type: "touchEnd", touchPoints: [] });

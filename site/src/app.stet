@@ -22,11 +22,14 @@ const commands = [
 
 var listener = shortcuts.Listener()
 
+// Once Space has been down during play, it presses no button until it has been let go.
+var is_space_from_play = false
+
 // A tooltip keeps Escape from the page's elements, and a card keeps every key, so they're heard on
 // their way in.
 task hear_keys {
   window.on_keydown(event => press(event), capture: true)
-  window.on_keyup(event => controls.release(event.code), capture: true)
+  window.on_keyup(event => release(event), capture: true)
   window.on_keydown(_ => sound.wake(), capture: true)
 }
 
@@ -38,11 +41,12 @@ task hear_clicks {
 }
 
 fn press(event: KeyboardEvent) {
+  if event.code == "Space" { return press_space(event) }
   control = controls.control_for(event.code) else return run_shortcut(event)
-  if event.ctrl_key or event.meta_key or event.alt_key { return }
+  if is_for_browser(event) { return }
 
   // The arrows still scroll the menu and the cards.
-  if session.phase is :ready | :playing { event.prevent_default() }
+  if is_in_play() { event.prevent_default() }
 
   // A key that's still down from the last attempt doesn't start the next.
   if event.repeat {
@@ -50,6 +54,26 @@ fn press(event: KeyboardEvent) {
   } else {
     session.take_hold(event.code, control)
   }
+}
+
+fn press_space(event: KeyboardEvent) {
+  @is_space_from_play = is_in_play() or (event.repeat and @is_space_from_play)
+  if not @is_space_from_play or is_for_browser(event) { return }
+  event.prevent_default()
+  if not event.repeat { session.square_up() }
+}
+
+fn release(event: KeyboardEvent) {
+  controls.release(event.code)
+
+  // It's as Space comes up that a browser presses the button that has the focus.
+  if event.code == "Space" and (@is_space_from_play or is_in_play()) { event.prevent_default() }
+}
+
+fn is_in_play() -> Bool { session.phase is :ready | :playing }
+
+fn is_for_browser(event: KeyboardEvent) -> Bool {
+  event.ctrl_key or event.meta_key or event.alt_key
 }
 
 fn run_shortcut(event: KeyboardEvent) {

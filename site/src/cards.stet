@@ -48,6 +48,8 @@ pub view Instructions() {
     <dd>"Turn"</dd>
     <dt><kbd>"↑"</kbd><kbd>"↓"</kbd></dt>
     <dd>"Paddle and back up"</dd>
+    <dt><kbd>"Space"</kbd></dt>
+    <dd>"Square up"</dd>
     <dt>"Hold"</dt>
     <dd>"Swim to the pointer, or your finger"</dd>
     <dt>"Poke"</dt>

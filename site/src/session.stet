@@ -33,10 +33,14 @@ pub live win: Record? = if @game.fate is :unlocked(_) {
 // Time that has passed, and is too short for a tick.
 var spare_seconds = 0.0
 
+// Whether the player has asked to square up since the last tick.
+var is_snap_due = false
+
 fn load(plan: Plan, phase: Phase) {
   @game = Game(plan)
   @scene = Scene(@game)
   @phase = phase
+  @is_snap_due = false
   controls.lift_pointers()
 }
 
@@ -55,6 +59,7 @@ pub fn play() {
 
 pub fn pause() {
   if @phase == :playing and @game.fate is :swallowed { @phase = :paused }
+  @is_snap_due = false
   controls.lift_pointers()
 }
 
@@ -73,6 +78,12 @@ pub fn take_hold(holder: Str, control: Control) {
 
   if @phase == :ready { play() }
   controls.hold(holder, control)
+}
+
+// Squares the key up in the next tick. If the slime is asleep, this only wakes it.
+pub fn square_up() {
+  if @phase == :playing { @is_snap_due = true }
+  if @phase == :ready { play() }
 }
 
 pub fn point(id: Int, pixel: Vector) {
@@ -95,7 +106,11 @@ pub fn pass_time(seconds: F64, aim: Vector?) {
     @spare_seconds -= tick_seconds
     match @phase {
       :title => _ = advance(lobby.helm(@game))
-      :playing => tick(controls.helm(@game.pose(), aim))
+      :playing => {
+        squares_up = @is_snap_due
+        @is_snap_due = false
+        tick(Helm { ..controls.helm(@game.pose(), aim), squares_up })
+      }
       else => @scene.advance(@game, Helm {}, [])
     }
   }
