@@ -148,7 +148,7 @@ main { height: 100dvh; outline: none; }
 @media (pointer: coarse) {
   .pads { display: flex; gap: 0.6rem; padding: 0.2rem 0.8rem 0.9rem; background: var(--stone); }
   .pads button { flex: 0 1 4.6rem; height: 4.2rem; padding: 0; border: 1px solid var(--mortar); touch-action: none; }
-  .pads button:nth-child(3) { margin-inline-start: auto; }
+  .pads button:nth-child(4) { margin-inline-start: auto; }
   .pads svg { width: 2rem; height: 2rem; }
   .pads .held { background: var(--slime); color: var(--night); }
 }

@@ -1,4 +1,4 @@
-// Buttons to hold, for a screen that has no keyboard.
+// Buttons to hold or tap, for a screen that has no keyboard.
 import icons { Icon }
 import ./controls { Control }
 import ./session
@@ -7,6 +7,15 @@ pub view Pads() {
   <div class="pads">
     <Pad control={:left} label="Turn left" icon={icons.undo_2}/>
     <Pad control={:right} label="Turn right" icon={icons.redo_2}/>
+    // It's by the turning thumb, so that the other can go on paddling. It acts as the finger lands,
+    // since a browser makes no click of a tap while another finger is down.
+    <button
+      aria-label="Square up"
+      on.pointerdown={session.square_up()}
+      on.contextmenu={event.prevent_default()}
+    >
+      <Icon name={icons.crosshair}/>
+    </button>
     <Pad control={:backward} label="Back up" icon={icons.chevron_down}/>
     <Pad control={:forward} label="Paddle" icon={icons.chevrons_up}/>
   </div>

@@ -5,7 +5,8 @@ import ./rules/dungeons
 import ./rules/game { Game }
 import ./rules/swimming { Helm }
 import ./visitor {
-  canvas, clock, dock_in_the_pantry, first_dungeon, is_key_drawn_as_in, title_screen,
+  canvas, clock, dock_in_the_pantry, first_dungeon, color_in, coral, is_key_drawn_as_in, phone,
+  picture, tall_teeth, title_screen,
 }
 
 with test_tabs
@@ -199,4 +200,60 @@ test "in any run of presses, pauses and restarts, only a press that's followed b
     pass(edit model, 4, helm: Helm { ..right, squares_up })
     expect is_key_drawn_as_in(tab, model)
   }
+}
+
+test "on a phone, all five pads are in view, large enough, and clear of each other" {
+  tab = phone()
+  tab.tap("Play")
+  for (width, height) in [(390, 760), (320, 640), (760, 390)] {
+    tab.resize(width, height)
+    pads =
+      ["Turn left", "Turn right", "Square up", "Back up", "Paddle"].map(it => tab.bounding_box(it))
+    for pad in pads {
+      expect 0.0 <= pad.x and pad.x + pad.width <= F64(width)
+      expect 0.0 <= pad.y and pad.y + pad.height <= F64(height)
+      expect min(pad.width, pad.height) >= 44.0 and pads.count(it => it.overlaps(pad)) == 1
+    }
+  }
+}
+
+test "with a finger on Paddle, another squares the key up once, and it goes on paddling" {
+  set_time_limit(120s)
+  tab = phone()
+  tab.set_reduced_motion(true)
+  tab.set_frame_rate(30)
+  tab.tap("Play")
+  wait(200ms)
+  var model = Game(dungeons.all[0])
+  tab.finger_down("Turn right", 20.0, 20.0)
+  pass(edit model, 10, helm: right)
+  tab.finger_up()
+  pass(edit model, 20)
+
+  tab.finger_down("Paddle", 20.0, 20.0)
+  tab.finger_down("Square up", 20.0, 20.0, finger: 2)
+  pass(edit model, 6, helm: Helm { stroke: :forward, squares_up: true })
+
+  // The key has turned again by the time that the finger lifts, so a second snap would show.
+  tab.finger_down("Turn right", 20.0, 20.0, finger: 3)
+  pass(edit model, 10, helm: Helm { ..right, stroke: :forward })
+  for finger in [2, 3] { tab.finger_up(finger: finger) }
+
+  pass(edit model, 2, helm: Helm { stroke: :forward })
+
+  // At this size the camera shows the whole dungeon, once it has settled.
+  tab.press("p")
+  tab.resize(1184, 720)
+  tab.set_frame_rate(10)
+  wait(3s)
+  expect tall_teeth(model).all(point => color_in(tab, model, point) == coral)
+  expect tab.count(css(".pads .held")) == 1
+}
+
+test "the Square up pad wakes the slime" {
+  tab = phone()
+  tab.tap("Play")
+  tab.tap("Square up")
+  wait(500ms)
+  expect clock(tab) == "0.5 s" and picture(tab) == "The slime is heading for the cheese"
 }

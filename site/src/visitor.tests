@@ -48,12 +48,13 @@ pub fn color_in_pantry(tab: BrowserTab, x: F64, y: F64) -> (Int, Int, Int) {
   (color.r, color.g, color.b)
 }
 
-// These points are on the first and the last tooth, which are both tall.
+// These points are on the first and the last tooth, which are both tall in the first dungeon.
+pub fn tall_teeth(game: Game) -> List<Vector> {
+  [3.0, 31.5].map(along => game.pose().along(along) + game.pose().facing().across() * 7.5)
+}
+
 pub fn is_key_drawn_as_in(tab: BrowserTab, game: Game) -> Bool {
-  [3.0, 31.5].all(along => {
-    point = game.pose().along(along) + game.pose().facing().across() * 7.5
-    color_in_pantry(tab, point.x, point.y) == coral
-  })
+  tall_teeth(game).all(point => color_in_pantry(tab, point.x, point.y) == coral)
 }
 
 pub fn hold(tab: BrowserTab, key: Str, time: Duration) {
