@@ -184,6 +184,27 @@ test "jammed in The Winch, the thought is a white cloud that's wider than a drai
   expect color_in(tab, game, puff) == paper
 }
 
+test "twenty seconds into The Vault, both the cloud and the whole of the upper keyhole show" {
+  set_time_limit(120s)
+  tab = title_screen()
+  tab.set_reduced_motion(false)
+  tab.resize(1280, 760)
+  tab.click(css(".dungeons .name", text: "The Vault"))
+  tab.click("Wake the slime")
+  wait(20s)
+  expect visitor.picture(tab) == "The slime is heading for the drain"
+
+  // The keyhole's brass case is 46 by 70 pixels here, and its slot runs down the middle.
+  for y in 34..=88 by 9 {
+    (edge, slot) = (tab.color_at(canvas, 537.0, F64(y)), tab.color_at(canvas, 553.0, F64(y)))
+    expect edge.r > 170 and edge.b < 70 and slot.r < 70
+    expect tab.color_at(canvas, 576.0, F64(y)).b < 70
+  }
+
+  expect [480.0, 492.0, 538.0, 550.0].all(x => tab.color_at(canvas, x, 142.0).b == 255)
+  expect tab.color_at(canvas, 515.0, 142.0).r < 130
+}
+
 test "on open floor, the plate's dial is beside the gate, and not over the slime" {
   set_time_limit(120s)
   tab = enter("The Scullery")

@@ -1,13 +1,10 @@
-// The slime's face, and the bubble that shows what it's thinking of.
+// The slime's face.
 import browser
-import math { tau }
 import ../rules/floor { Floor }
-import ../rules/plan { Lure }
 import ../rules/skin { Skin }
 import ../rules/slime { Slime }
 import ../rules/vector { Vector }
 import ./ink { Pen, at }
-import ./lures
 
 pub type Mood = asleep | calm | chewing | tickled | straining | surprised
 
@@ -115,24 +112,4 @@ fn mouth(pen: Pen, mood: Mood, seconds: F64) {
       ink.line(pen, zigzag, 2.6, dark)
     }
   }
-}
-
-// A cloud, with a trail of puffs that leads down to the face.
-pub fn Face.draw_thought(self, pen: Pen, heart: Vector, lure: Lure, seconds: F64) {
-  cloud = heart + at(-84.0, -116.0 + 3.0 * (seconds * 2.2).sin())
-  lobes = List.filled_by(9, i => {
-    way = Vector.toward(tau * F64(i) / 9.0)
-    (cloud + at(way.x * 29.0, way.y * 17.0), 12.0 + 1.5 * F64(i % 3))
-  })
-
-  trail = [(0.45, 7.0), (0.59, 5.0), (0.7, 3.2)].map(
-    ((part, size)) => (cloud.mix(heart + @offset, part), size)
-  )
-
-  // The outlines all go first, so that only the outer edge of each lobe keeps one.
-  puffs = [(cloud, 24.0)] + lobes + trail
-  for (center, size) in puffs { ink.disc(pen, center, size + 2.0, "#4a4470") }
-  for (center, size) in puffs { ink.disc(pen, center, size, "#f8f6ff") }
-
-  ink.placed(pen, cloud, 0.0, 1.0, () => lures.draw_small(pen, lure, 0.72))
 }

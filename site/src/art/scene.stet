@@ -20,6 +20,7 @@ import ./lures
 import ./motes { Motes }
 import ./rats
 import ./sparks { Sparks }
+import ./thought { Thought }
 import ./wisps
 
 const smear_length = 26
@@ -33,6 +34,7 @@ pub type Scene {
   // This is the game's slime until the game ends, and then it carries on by itself.
   slime: Slime,
   face: Face = Face(),
+  thought: Thought = Thought(),
   motes: Motes = Motes(),
   sparks: Sparks = Sparks(),
   antics: List<Antic> = [],
@@ -42,7 +44,11 @@ pub type Scene {
   pub readonly seconds_since_end: F64 = 0.0,
 }
 
-pub fn Scene.new(game: Game) -> Scene { Scene { slime: game.belly.slime } }
+pub fn Scene.new(game: Game) -> Scene {
+  var scene = Scene { slime: game.belly.slime }
+  scene.place_thought(game)
+  scene
+}
 
 // Moves on by a tick, in which these events happened.
 pub fn Scene.advance(edit self, game: Game, helm: Helm, events: [Event]) {
@@ -65,10 +71,15 @@ pub fn Scene.advance(edit self, game: Game, helm: Helm, events: [Event]) {
   }
 
   @face.advance(game.floor, @slime)
+  @place_thought(game)
   @motes.advance(@slime)
   @sparks.advance()
   if (@smear.last()?.distance_to(@slime.heart) else 99.0) > 16.0 { @smear.push(@slime.heart) }
   if @smear.size > smear_length { _ = @smear.remove(0) }
+}
+
+fn Scene.place_thought(edit self, game: Game) {
+  @thought.advance(@slime.heart, @slime.heart + @face.offset, game.locks, @seconds)
 }
 
 fn Scene.slink_away(edit self, game: Game, lock: Lock) {
@@ -106,10 +117,7 @@ pub fn Scene.draw(self, pen: Pen, game: Game) {
     :swallowed => {
       @draw_slime(pen, game)
       for lock in game.locks { doors.draw_guide(pen, lock, game.pose(), @seconds) }
-      if game.craving() is some(smell) {
-        @face.draw_thought(pen, @slime.heart, smell.lure, @seconds)
-      }
-
+      if game.craving() is some(smell) { @thought.draw(pen, smell.lure) }
       draw_key(pen, game)
     }
     :unlocked(lock) => {
