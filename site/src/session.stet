@@ -36,7 +36,11 @@ var spare_seconds = 0.0
 // Whether the player has asked to square up since the last tick.
 var is_snap_due = false
 
+tested claim if @is_snap_due { @phase == :playing }
+
 fn load(plan: Plan, phase: Phase) {
+  claim not @is_snap_due
+
   @game = Game(plan)
   @scene = Scene(@game)
   @phase = phase
@@ -58,6 +62,8 @@ pub fn play() {
 }
 
 pub fn pause() {
+  claim not @is_snap_due
+
   if @phase == :playing and @game.fate is :swallowed { @phase = :paused }
   @is_snap_due = false
   controls.lift_pointers()
@@ -82,6 +88,9 @@ pub fn take_hold(holder: Str, control: Control) {
 
 // Squares the key up in the next tick. If the slime is asleep, this only wakes it.
 pub fn square_up() {
+  claim @is_snap_due == (old @phase == :playing or old @is_snap_due)
+  claim identical(@game, old @game)
+
   if @phase == :playing { @is_snap_due = true }
   if @phase == :ready { play() }
 }
@@ -106,14 +115,19 @@ pub fn pass_time(seconds: F64, aim: Vector?) {
     @spare_seconds -= tick_seconds
     match @phase {
       :title => _ = advance(lobby.helm(@game))
-      :playing => {
-        squares_up = @is_snap_due
-        @is_snap_due = false
-        tick(Helm { ..controls.helm(@game.pose(), aim), squares_up })
-      }
+      :playing => tick(next_helm(aim))
       else => @scene.advance(@game, Helm {}, [])
     }
   }
+}
+
+fn next_helm(aim: Vector?) -> Helm {
+  // A press goes to one tick, and is then used up.
+  claim result.squares_up == old @is_snap_due and not @is_snap_due
+
+  helm = Helm { ..controls.helm(@game.pose(), aim), squares_up: @is_snap_due }
+  @is_snap_due = false
+  helm
 }
 
 fn advance(helm: Helm) -> List<Event> {

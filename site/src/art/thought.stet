@@ -28,6 +28,10 @@ pub fn Thought.new() -> Thought { Thought {} }
 
 // A door pushes it down the slime's west side. Over the top, it could leave the picture.
 pub fn Thought.advance(edit self, heart: Vector, face: Vector, locks: [Lock], seconds: F64) {
+  claim every puff in @puffs {
+    every lock in locks { not puff.covers(lock) }
+  }
+
   bob = at(0.0, 3.0 * (seconds * 2.2).sin())
   for swing in max(@swing - notches_back, 0)..notches_in_turn {
     way = Vector.toward(-tau * F64(swing) / F64(notches_in_turn))

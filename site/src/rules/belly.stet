@@ -37,6 +37,9 @@ pub fn Belly.advance(
   helm: Helm,
   seconds: F64,
 ) -> Bool {
+  claim if result and helm.squares_up { @is_squared_from(old @key.pose) }
+  claim if not result { identical(self, old self) }
+
   var slime = @slime, key = @key
   slime.crawl(floor, wanted)
   key.swim(helm, slime)
@@ -59,11 +62,16 @@ pub fn Belly.advance(
   @accept(slime, key)
 }
 
+pub spec fn Belly.is_squared_from(self, pose: Pose) -> Bool {
+  identical(@key.pose.angle, pose.nearest_square()) and @key.spin == 0.0
+}
+
 // Makes the skin bulge and the key bounce back, as after a poke.
 pub fn Belly.rebound(edit self, spot: Vector) {
   // It changes only their speeds.
   claim identical(@key.pose, old @key.pose) and identical(@slime.heart, old @slime.heart)
   claim identical(@slime.skin.points, old @slime.skin.points)
+    and identical(@key.spin, old @key.spin)
 
   var slime = @slime, key = @key
   slime.skin.jolt(spot)

@@ -9,7 +9,7 @@ import ./rat { Rat }
 import ./scent { Scent }
 import ./slime { Slime, crawl_speed, flinch_speed }
 import ./smell { Smell }
-import ./swimming { Helm }
+import ./swimming { Helm, Swimmer }
 import ./urge { Poke, Urge, flinch_ticks, ticks_per_second }
 import ./vector { Vector }
 import ./winch { Winch }
@@ -172,6 +172,13 @@ pub fn Game.advance(edit self, helm: Helm) -> List<Event> {
     @has_noted_poke(helm.stroke == :forward, aged(old @last_poke))
   }
 
+  // The key snaps only when it's asked to. Then nothing turns it again in that tick, which leaves
+  // it square unless the belly refused to move at all.
+  claim Swimmer.snap_to.calls.size == if was_on and helm.squares_up { 1 } else { 0 }
+  claim if was_on and helm.squares_up {
+    @belly.is_squared_from(old @pose()) or Belly.advance returned false
+  }
+
   claim if was_on { @has_touched_things(old @gem) }
   claim if was_on { @has_wound_gate(old @winch, old @floor) }
 
@@ -328,6 +335,7 @@ fn Game.poke(edit self, edit events: List<Event>) {
 
   claim @has_noted_poke(true, old @last_poke)
   claim identical(self, Game { ..old self, last_poke: @last_poke, belly: @belly })
+  claim identical(@pose(), old @pose()) and identical(@belly.key.spin, old @belly.key.spin)
   claim tells_of_win(events) == old tells_of_win(events)
 
   if @last_poke is some(poke) and poke.ticks_ago < numb_ticks { return }

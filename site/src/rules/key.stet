@@ -32,6 +32,8 @@ pub fn Pose.bow(self) -> Vector { @along(-half_length) }
 
 // The angle of east, south, west or north, whichever is nearest, and clockwise from halfway.
 pub fn Pose.nearest_square(self) -> F64 {
+  claim [0.0, pi / 2.0, pi, pi * 1.5].has(result)
+
   // Radians are rounded, so an angle that's meant to be halfway can fall a hair short.
   quarters =
     (@angle / (pi / 2.0) + 1e-9).round_half_ceiling().to_int() else panic("an angle is finite")

@@ -89,6 +89,8 @@ pub fn Swimmer.yield_to_walls(edit self, floor: Floor) {
 // Turns the key to an angle all at once, and stops its spin. It gets there by small steps, pushing
 // the skin ahead of it, since in one leap an end could jump the skin or land deep in a wall.
 pub fn Swimmer.snap_to(edit self, angle: F64, edit skin: Skin, floor: Floor) {
+  claim identical(@pose.angle, angle) and @spin == 0.0 and identical(@velocity, old @velocity)
+
   turn = @pose.facing().angle_to(Vector.toward(angle))
   for steps_left in reverse 0..snap_steps {
     @pose.angle = angle - turn * F64(steps_left) / F64(snap_steps)
@@ -96,6 +98,8 @@ pub fn Swimmer.snap_to(edit self, angle: F64, edit skin: Skin, floor: Floor) {
     skin.stretch_over(@pose)
   }
 
+  // It ends on the very angle, whatever the steps' arithmetic gave.
+  @pose.angle = angle
   @spin = 0.0
 }
 
