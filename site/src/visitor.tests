@@ -1,5 +1,5 @@
 // Steps that the page's tests share.
-import test_tabs { BrowserTab, css, open_blank_tab, wait }
+import test_tabs { BoundingBox, BrowserTab, css, open_blank_tab, wait }
 import ./art/camera { Camera }
 import ./rules/game { Game }
 import ./rules/swimming { Helm }
@@ -84,13 +84,44 @@ pub fn keys_for(helm: Helm) -> List<Text> {
   held.filter(key => key.1).map(key => Text(key.0))
 }
 
-pub fn phone() -> BrowserTab {
+pub fn phone(size: (Int, Int) = (390, 760)) -> BrowserTab {
   tab = open_blank_tab()
   tab.add_touch_screen()
-  tab.resize(390, 760)
+  tab.resize(size.0, size.1)
   tab.set_frame_rate(10)
   tab.visit("/")
   tab
+}
+
+pub fn any_phone() -> BrowserTab { phone(size: each((390, 760), (760, 390), (320, 640))) }
+
+pub fn middle_of(box: BoundingBox) -> Vector {
+  Vector { x: box.x + box.width / 2.0, y: box.y + box.height / 2.0 }
+}
+
+// These two go by the window's pixels, whatever is there.
+pub fn land(tab: BrowserTab, pixel: Vector, finger: Int = 1) {
+  (target, corner) = front(tab)
+  tab.finger_down(target, pixel.x - corner.x, pixel.y - corner.y, finger: finger)
+}
+
+pub fn click_at(tab: BrowserTab, pixel: Vector) {
+  (target, corner) = front(tab)
+  tab.point_at(target, pixel.x - corner.x, pixel.y - corner.y)
+  tab.pointer_down()
+  tab.pointer_up()
+}
+
+// A card's backdrop covers the window, and counts as part of the card.
+fn front(tab: BrowserTab) -> (Text, Vector) {
+  target = css(if tab.is_visible(css("dialog")) { "dialog" } else { "main" })
+  box = tab.bounding_box(target)
+  (target, Vector { x: box.x, y: box.y })
+}
+
+pub fn tap_with_second_finger(tab: BrowserTab, target: Str) {
+  land(tab, middle_of(tab.bounding_box(target)), finger: 2)
+  tab.finger_up(finger: 2)
 }
 
 pub fn point_at_pantry_lock(tab: BrowserTab) {
