@@ -1,6 +1,10 @@
 // Pressing buttons on a touch screen, where other fingers may be down.
-import test_tabs { becomes_true, css, wait }
-import ./visitor { any_phone, canvas, clock, dock_in_the_pantry, picture, tap_with_second_finger }
+import test_tabs { BrowserTab, becomes_true, css, wait }
+import ./rules/vector { Vector }
+import ./visitor {
+  any_phone, canvas, click_at, clock, dock_in_the_pantry, land, middle_of, phone, picture, slide,
+  tap_with_second_finger,
+}
 
 with test_tabs
 
@@ -30,6 +34,9 @@ test "with a finger still on Paddle, another starts a new attempt from the resul
   set_time_limit(120s)
   tab = any_phone()
   tab.tap("Play")
+
+  // Any sooner, a tap in the same place would be the rest of a double tap.
+  wait(600ms)
   button = each("Play again", "Try again")
   if button == "Play again" {
     dock_in_the_pantry(tab)
@@ -44,4 +51,132 @@ test "with a finger still on Paddle, another starts a new attempt from the resul
   wait(200ms)
   expect clock(tab) == "0.0 s" and picture(tab) == "The slime is asleep"
   expect not tab.is_visible(css("dialog"))
+}
+
+type Screen = asleep | playing | paused | won | lost
+
+// Shows a screen of The Pantry afresh, with the sound on.
+fn show(tab: BrowserTab, screen: Screen) {
+  tab.store(:local, "muted", none)
+  if not tab.is_visible(css(".dungeon")) { tab.press_in(css("li:first-child button"), "enter") }
+  tab.press("r")
+  if screen == :won { dock_in_the_pantry(tab) } else if screen != :asleep { tab.press("space") }
+  if screen == :paused { tab.press("p") }
+  if screen is :won | :lost {
+    expect becomes_true(30s, () => tab.is_visible(css("dialog")))
+  }
+}
+
+// The middle of each button and switch that can be pressed, but for the pads.
+fn controls_on(tab: BrowserTab) -> List<Vector> {
+  has_card = tab.is_visible(css("dialog"))
+  selector = if has_card { "dialog :is(button, input, label)" } else { ":is(.bar, .hint) button" }
+  tab.bounding_boxes(css(selector)).map(box => middle_of(box))
+}
+
+// This is on the bar, or on the backdrop of a card.
+const thumb_rest = Vector { x: 120.0, y: 8.0 }
+
+type Thumb = stays | has_slid | lands_late | lifts_early
+
+fn tap_beside(tab: BrowserTab, thumb: Thumb, pixel: Vector) {
+  if thumb != :lands_late { land(tab, thumb_rest) }
+  if thumb == :has_slid { slide(tab, thumb_rest + Vector { x: 50.0 }) }
+  land(tab, pixel, finger: 2)
+  if thumb == :lands_late { land(tab, thumb_rest) }
+  if thumb == :lifts_early { tab.finger_up() }
+
+  // No finger is quite still.
+  slide(tab, pixel + Vector { x: 4.0, y: -3.0 }, finger: 2)
+  tab.finger_up(finger: 2)
+  if thumb != :lifts_early { tab.finger_up() }
+}
+
+test "whatever a thumb is doing, a tap on any button or switch does just what a click does" {
+  set_time_limit(240s)
+  (tab, screen) = (phone(size: (667, 375)), Screen.all[each(0..3)])
+  show(tab, screen)
+  for pixel in controls_on(tab) {
+    click_at(tab, pixel)
+    clicked = tab.screen()
+    for thumb in Thumb.all {
+      show(tab, screen)
+      tap_beside(tab, thumb, pixel)
+      expect tab.screen() == clicked
+    }
+
+    show(tab, screen)
+    land(tab, pixel)
+    tab.finger_up()
+    expect tab.screen() == clicked
+    show(tab, screen)
+  }
+}
+
+test "beside a thumb, a tap on any button of a result card puts the card away" {
+  set_time_limit(240s)
+  (tab, (screen, heading)) =
+    (phone(size: (320, 640)), each((Screen.won, "Click!"), (Screen.lost, "Glug.")))
+  show(tab, screen)
+  for i, pixel in controls_on(tab) {
+    if i > 0 { show(tab, screen) }
+    expect tab.is_visible(heading)
+    tap_beside(tab, Thumb.all[i % Thumb.all.size], pixel)
+    expect not tab.is_visible(heading)
+  }
+}
+
+test "thumb or no thumb, a finger that slides off, scrolls or is canceled presses nothing" {
+  set_time_limit(240s)
+  (tab, screen) = (phone(size: (667, 375)), each(Screen.playing, Screen.paused))
+  has_thumb = each(true, false)
+  show(tab, screen)
+  before = tab.screen()
+
+  // It goes off and comes back, or goes a short way down as if to scroll, or is canceled.
+  paths: [[Vector]] = [[Vector { y: 60.0 }, Vector {}], [Vector { y: 18.0 }], []]
+  for i in 0..controls_on(tab).size {
+    for path in paths {
+      pixel = controls_on(tab)[i]
+      if has_thumb { land(tab, thumb_rest) }
+      land(tab, pixel, finger: 2)
+      for offset in path { slide(tab, pixel + offset, finger: 2) }
+
+      if not path.is_empty() { tab.finger_up(finger: 2) }
+      if has_thumb or path.is_empty() { tab.cancel_touch() }
+      expect tab.screen() == before
+    }
+  }
+}
+
+test "a finger that lands on a button's very edge and rolls off it presses nothing" {
+  tab = phone()
+  show(tab, :playing)
+  if each(true, false) { land(tab, thumb_rest) }
+  tab.finger_down("Pause", 20.0, 42.0, finger: 2)
+  tab.finger_move("Pause", 20.0, 48.0, finger: 2)
+  tab.finger_up(finger: 2)
+  expect not tab.is_visible(css("dialog"))
+}
+
+test "the pads answer beside a thumb that has slid about anywhere in a dungeon or on a card" {
+  set_time_limit(120s)
+  tab = phone(size: (667, 375))
+  place = each(".bar h1", "canvas", ".hint > p", "dialog .instructions")
+  show(tab, if place.starts_with("dialog") { :paused } else { :playing })
+  tab.finger_down(css(place), 20.0, 10.0)
+  tab.finger_move(css(place), 60.0, 15.0)
+  tab.press("r")
+  tap_with_second_finger(tab, "Square up")
+  expect not tab.is_visible("Wake the slime")
+
+  for ending in ["lifts", "lifts in a pause", "lifts on the title screen", "is canceled"] {
+    tab.finger_down("Paddle", 20.0, 20.0, finger: 2)
+    expect tab.count(css(".pads .held")) == 1
+    if ending == "lifts in a pause" { tab.press("p") }
+    if ending == "lifts on the title screen" { tab.press_in("All dungeons", "enter") }
+    if ending == "is canceled" { tab.cancel_touch() } else { tab.finger_up(finger: 2) }
+    show(tab, :playing)
+    expect tab.count(css(".pads .held")) == 0
+  }
 }

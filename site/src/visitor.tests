@@ -99,10 +99,15 @@ pub fn middle_of(box: BoundingBox) -> Vector {
   Vector { x: box.x + box.width / 2.0, y: box.y + box.height / 2.0 }
 }
 
-// These two go by the window's pixels, whatever is there.
+// These three go by the window's pixels, whatever is there.
 pub fn land(tab: BrowserTab, pixel: Vector, finger: Int = 1) {
   (target, corner) = front(tab)
   tab.finger_down(target, pixel.x - corner.x, pixel.y - corner.y, finger: finger)
+}
+
+pub fn slide(tab: BrowserTab, pixel: Vector, finger: Int = 1) {
+  (target, corner) = front(tab)
+  tab.finger_move(target, pixel.x - corner.x, pixel.y - corner.y, finger: finger)
 }
 
 pub fn click_at(tab: BrowserTab, pixel: Vector) {
