@@ -10,6 +10,7 @@ import ./session
 import ./sound
 import ./stage { Stage }
 import ./title { Title }
+import ./touch { Button }
 
 type Shortcut = restart | pause | mute
 
@@ -124,7 +125,7 @@ view Dungeon() {
     <div class="hint">
       <p>{session.plan.hint}</p>
       if session.phase == :ready {
-        <button class="primary" autofocus on.click={session.play()}>"Wake the slime"</button>
+        <Button class="primary" autofocus on.press={session.play()}>"Wake the slime"</Button>
       }
       <Advice/>
     </div>

@@ -8,20 +8,21 @@ import ./rules/dungeons
 import ./rules/records { Record }
 import ./session
 import ./sound
+import ./touch { Button }
 
 pub view PauseCard() {
   <dialog.Dialog aria-label="Paused" on.close={session.play()}>
     <h2>"Paused"</h2>
     <Patterns/>
     <Instructions/>
-    <label>
+    <label on.touchend={if touch.takes_tap(event.handle) { sound.toggle() }}>
       <input type="checkbox" role="switch" checked={not sound.is_muted} on.change={sound.toggle()}/>
       "Sound"
     </label>
     <footer>
-      <button class="ghost" on.click={session.leave()}>"Dungeons"</button>
-      <button on.click={session.restart()}>"Start over"</button>
-      <button class="primary" autofocus on.click={session.play()}>"Carry on"</button>
+      <Button class="ghost" on.press={session.leave()}>"Dungeons"</Button>
+      <Button on.press={session.restart()}>"Start over"</Button>
+      <Button class="primary" autofocus on.press={session.play()}>"Carry on"</Button>
     </footer>
   </dialog.Dialog>
 }
@@ -75,18 +76,18 @@ view Victory(win: Record) {
   }
   <Awards plan={session.plan} win={win}/>
   <footer>
-    <button
+    <Button
       class={if is_last { "primary" } else { "ghost" }}
       autofocus={is_last}
-      on.click={session.leave()}
+      on.press={session.leave()}
     >
       "Dungeons"
-    </button>
-    <button on.click={session.restart()}>"Play again"</button>
+    </Button>
+    <Button on.press={session.restart()}>"Play again"</Button>
     if not is_last {
-      <button class="primary" autofocus on.click={session.enter(session.dungeon + 1)}>
+      <Button class="primary" autofocus on.press={session.enter(session.dungeon + 1)}>
         "Next dungeon"
-      </button>
+      </Button>
     }
   </footer>
 }
@@ -96,7 +97,7 @@ view Defeat() {
   <p>"The slime went down the drain, and took you with it."</p>
   <p class="muted">"To turn it back, poke the side that's nearest the drain."</p>
   <footer>
-    <button class="ghost" on.click={session.leave()}>"Dungeons"</button>
-    <button class="primary" autofocus on.click={session.restart()}>"Try again"</button>
+    <Button class="ghost" on.press={session.leave()}>"Dungeons"</Button>
+    <Button class="primary" autofocus on.press={session.restart()}>"Try again"</Button>
   </footer>
 }

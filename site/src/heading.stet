@@ -5,51 +5,52 @@ import ./badge { KeyBadge }
 import ./narration
 import ./session
 import ./sound
+import ./touch { Button }
 
 pub view Heading() {
   <header class="bar">
-    <button
+    <Button
       class="ghost icon"
       aria-label="All dungeons"
       data-tip="All dungeons"
-      on.click={session.leave()}
+      on.press={session.leave()}
     >
       <Icon name={icons.layout_grid}/>
-    </button>
+    </Button>
     <h1><span class="numeral">{session.dungeon + 1}</span>{session.plan.name}</h1>
     <div class="yours">
       <span class="wide-only">"You"</span><KeyBadge label="Your teeth" teeth={session.game.teeth}/>
     </div>
     <p class="clock">{narration.clock(session.game.ticks)}</p>
-    <button
+    <Button
       class="ghost icon"
       aria-label="Restart"
       data-tip="Restart"
       data-tip-keys="R"
-      on.click={session.restart()}
+      on.press={session.restart()}
     >
       <Icon name={icons.rotate_ccw}/>
-    </button>
-    <button
+    </Button>
+    <Button
       class="ghost icon wide-only"
       aria-label="Mute"
       aria-pressed={sound.is_muted}
       data-tip="Mute"
       data-tip-keys="M"
-      on.click={sound.toggle()}
+      on.press={sound.toggle()}
     >
       <Icon name={if sound.is_muted { icons.volume_x } else { icons.volume_2 }}/>
-    </button>
-    <button
+    </Button>
+    <Button
       class="ghost icon"
       aria-label="Pause"
       data-tip="Pause"
       data-tip-keys="P"
       disabled={session.phase == :ready}
-      on.click={session.pause()}
+      on.press={session.pause()}
     >
       <Icon name={icons.pause}/>
-    </button>
+    </Button>
   </header>
   <tooltips.Tooltips/>
 }

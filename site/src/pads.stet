@@ -2,6 +2,7 @@
 import icons { Icon }
 import ./controls { Control }
 import ./session
+import ./touch
 
 pub view Pads() {
   <div class="pads">
@@ -12,6 +13,7 @@ pub view Pads() {
     <button
       aria-label="Square up"
       on.pointerdown={session.square_up()}
+      on.touchstart={if touch.are_pointers_lost { session.square_up() }}
       on.contextmenu={event.prevent_default()}
     >
       <Icon name={icons.crosshair}/>
@@ -30,6 +32,12 @@ view Pad(control: Control, label: Str, icon: icons.Drawing) {
     on.pointerdown={session.take_hold("finger {event.id}", control)}
     // Hearing moves keeps the pointer's events coming here, even if it slides off the button.
     on.pointermove={}
+    // A finger that has no pointer holds the pad under the pad's own name. Its lifting goes unheard
+    // if the pad has gone, so each new pad begins by letting go.
+    on.touchstart={if touch.are_pointers_lost { session.take_hold(label, control) }}
+    on.touchend={controls.release(label)}
+    on.touchcancel={controls.release(label)}
+    on.mount={controls.release(label)}
     on.contextmenu={event.prevent_default()}
   >
     <Icon name={icon}/>
