@@ -79,7 +79,7 @@ fn is_for_browser(event: KeyboardEvent) -> Bool {
 
 fn run_shortcut(event: KeyboardEvent) {
   if session.phase == :title { return }
-  chord = KeyEvent {
+  var chord = KeyEvent {
     key: latin_key(event),
     shift: event.shift_key,
     ctrl: event.ctrl_key,
@@ -87,6 +87,8 @@ fn run_shortcut(event: KeyboardEvent) {
     meta: event.meta_key,
   }
 
+  // Escape ends a pause whatever is held with it, as it closes any dialog.
+  if session.phase == :paused and event.key == "Escape" { chord = KeyEvent { key: event.key } }
   shortcut = @listener.press(chord, commands) else return
   event.prevent_default()
   if event.repeat { return }

@@ -10,8 +10,10 @@ import ./session
 import ./sound
 import ./touch { Button }
 
+// A tap outside the card asks it to close, as does a phone's Back, and neither may end a pause.
+// Escape is heard with the other keys, in app.stet.
 pub view PauseCard() {
-  <dialog.Dialog aria-label="Paused" on.close={session.play()}>
+  <dialog.Dialog aria-label="Paused" on.close={}>
     <h2>"Paused"</h2>
     <Patterns/>
     <Instructions/>

@@ -60,3 +60,20 @@ pub view Button(on.press, children: view(), ...button) {
     children()
   </button>
 }
+
+// The card that was up when the latest pointer landed.
+var card_at_landing: Element? = none
+
+// A browser clicks whatever is under a finger as it lifts, even a card that has come up meanwhile.
+task drop_stray_clicks {
+  window.on_pointerdown(_ => @card_at_landing = open_card(), capture: true)
+  window.on_click(event => drop_if_stray(event), capture: true)
+}
+
+fn open_card() -> Element? { document.query_selector("dialog[open]") }
+
+fn drop_if_stray(click: browser.PointerEvent) {
+  if click.pointer_type != "touch" or open_card() == @card_at_landing { return }
+  click.prevent_default()
+  click.stop_propagation()
+}
