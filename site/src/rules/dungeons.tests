@@ -258,12 +258,12 @@ test "the pilot wins each of the first eight dungeons on the very tick that it a
 }
 
 // A digest of where the key and the slime are on every tick of a minute of random play.
-fn digest_of_play(plan: Plan) -> u64 {
+fn digest_of_play(plan: Plan, squares_up: fn(Game) -> Bool) -> u64 {
   var game = Game(plan), dice = random.new(7), digest = u64(0)
   while game.fate is :swallowed and game.seconds() < 60.0 {
     helm = Helm { turn: Turn.all[dice.below(3)], stroke: Stroke.all[dice.below(3)] }
     for _ in 0..dice.below(60) {
-      events = game.advance(helm)
+      events = game.advance(Helm { ..helm, squares_up: squares_up(game) })
       (key, slime) = (game.belly.key, game.belly.slime)
       places = [key.pose.center, key.velocity, slime.heart, slime.skin.point(game.ticks)]
       numbers = places.flat_map(it => [it.x, it.y]) + [key.pose.angle, key.spin, F64(events.size)]
@@ -277,9 +277,23 @@ fn digest_of_play(plan: Plan) -> u64 {
 // These are from before the key could be squared up.
 test "an attempt with no squaring up plays as it always has, to the last bit of every tick" {
   set_time_limit(120s)
-  expect all.map(plan => digest_of_play(plan)) == [
+  expect all.map(plan => digest_of_play(plan, _ => false)) == [
     15465815621259370806, 7173752194749854590, 7614675373633859897, 2840529332394333560,
     13104501723074150841, 7030397635397226663, 3791068111330960785, 18411442817874897296,
     271277210028731827, 5649614966225181165, 12501404479238324178, 2118455199455340226,
+  ]
+}
+
+// These are from before a key could turn about its tip.
+test "so does an attempt that squares up anywhere but at a keyhole" {
+  set_time_limit(120s)
+  digests = all.map(plan => digest_of_play(plan, game => {
+    game.ticks % 37 == 0 and not game.locks.any(lock => lock.is_at_mouth(game.pose().tip()))
+  }))
+
+  expect digests == [
+    16399965365308303894, 2287262271375278039, 11224397200206605999, 17981719129296916092,
+    12781223154084879157, 12516213289003369372, 11406855559373971615, 8910349759474742011,
+    11468571135214809898, 1335264324572207477, 7426316051315476629, 7500223671698509410,
   ]
 }
