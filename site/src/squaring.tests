@@ -5,8 +5,8 @@ import ./rules/dungeons
 import ./rules/game { Game }
 import ./rules/swimming { Helm }
 import ./visitor {
-  canvas, clock, dock_in_the_pantry, first_dungeon, color_in, coral, is_key_drawn_as_in, phone,
-  picture, tall_teeth, title_screen,
+  canvas, clock, dock_in_the_pantry, first_dungeon, color_in, coral, hold, is_key_drawn_as_in,
+  phone, picture, tall_teeth, title_screen,
 }
 
 with test_tabs
@@ -162,6 +162,22 @@ test "the title and the pause card tell of Space, which presses Play without wak
   tab.press("space")
   tab.press("p")
   expect tab.texts(css("dialog .instructions > *"))[4..6] == ["Space", "Square up"]
+}
+
+test "in The Pantry, Space answers Too slanted by opening the lock at once" {
+  set_time_limit(120s)
+  tab = first_dungeon()
+  tab.click("Wake the slime")
+  wait(8s)
+  tab.set_frame_rate(30)
+  wait(1s / 3)
+  hold(tab, "left", 2s / 3)
+  tab.key_down("up")
+  wait(500ms)
+  expect tab.is_visible("Too slanted. Straighten up.")
+  tab.press("space")
+  wait(1s / 30)
+  expect picture(tab) == "The key is in the lock"
 }
 
 type Step = space | space_twice | pause_and_resume | leave_tab | start_over

@@ -596,3 +596,43 @@ test "so it does in a gap, with the key trailing in the slime's tail" {
   pilot.steer(edit game, _ => Helm { stroke: :backward }, it => it.heart().x > 330.0)
   square_up_all_over(game, edit dice, 15.0)
 }
+
+// Drifts up to The Pantry's lock, turns left for a while, and paddles until it's told off.
+fn slanting_in_pantry(turning_ticks: Int) -> Game {
+  var game = Game(dungeons.all[0])
+  _ = run(edit game, Helm {}, 500) + run(edit game, Helm { turn: :left }, turning_ticks)
+  pilot.steer(edit game, _ => Helm { stroke: :forward }, it => it.rebuff() is not none)
+  expect game.rebuff()?.reason == :slanted
+  game
+}
+
+test "told that 41 degrees is too slanted, a key that squares up is let in on that tick" {
+  var game = slanting_in_pantry(40)
+  expect game.ticks == 567 and degrees(game).is_near(270.0 - 41.0, 0.5)
+  _ = run(edit game, Helm { stroke: :forward }, each(0, 12))
+  expect game.advance(Helm { stroke: :forward, squares_up: true })
+    == [:squared, :unlocked(game.locks[0])]
+}
+
+test "at 53 degrees it turns about its middle to face along the wall, and the lock stays shut" {
+  var game = slanting_in_pantry(44)
+  expect game.ticks == 582 and degrees(game).is_near(270.0 - 53.0, 0.5)
+  var unpressed = copy game
+  _ = unpressed.advance(Helm { stroke: :forward })
+  expect game.advance(Helm { stroke: :forward, squares_up: true }) == [:squared]
+  expect degrees(game) == 180.0 and game.pose().center == unpressed.pose().center
+}
+
+test "with the wrong teeth, a key squares up with its tip still at the keyhole, and is refused" {
+  var game = Game(dungeons.all[3])
+  lock = game.locks[0]
+  way = Vector.toward((270.0 + each(-40.0, 40.0)).to_radians())
+  game.belly = Belly(lock.mouth - way * 58.0, way.angle())
+  _ = game.advance(Helm {})
+  expect lock.is_at_mouth(game.pose().tip()) and (degrees(game) - 270.0).abs().is_near(40.0, 1.0)
+
+  expect game.advance(square_up) == [:squared]
+  expect degrees(game) == 270.0 and lock.is_at_mouth(game.pose().tip())
+  expect game.belly.slime.skin.holds(game.pose())
+  expect game.fate == :swallowed and game.rebuff()?.reason == :wrong_teeth
+}
