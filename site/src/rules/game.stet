@@ -179,6 +179,12 @@ pub fn Game.advance(edit self, helm: Helm) -> List<Event> {
     @belly.is_squared_from(old @pose()) or Belly.advance returned false
   }
 
+  // A snap into a keyhole doesn't swing the tip off it: the key lies straight back from that spot.
+  claim if was_on and helm.squares_up and any lock in @locks { is_docking(old @pose(), lock) } {
+    identical(@pose().center, old @pose().tip() - @pose().facing() * key.half_length)
+      or Belly.advance returned false
+  }
+
   claim if was_on { @has_touched_things(old @gem) }
   claim if was_on { @has_wound_gate(old @winch, old @floor) }
 
@@ -246,6 +252,11 @@ pub fn Game.advance(edit self, helm: Helm) -> List<Event> {
 }
 
 pub spec fn tells_of_win(events: [Event]) -> Bool { events.any(event => event is :unlocked(_)) }
+
+// The tip is at the keyhole, and the nearest compass point faces into the lock.
+spec fn is_docking(pose: Pose, lock: Lock) -> Bool {
+  lock.is_at_mouth(pose.tip()) and Vector.toward(pose.nearest_square()).dot(lock.inward) > 0.5
+}
 
 // How the key is lying, if it's being paddled forward.
 spec fn Game.paddled(self, helm: Helm) -> Pose? {

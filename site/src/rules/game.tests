@@ -1,3 +1,4 @@
+import math { pi }
 import random
 import ./dungeons
 import ./pilot
@@ -635,4 +636,65 @@ test "with the wrong teeth, a key squares up with its tip still at the keyhole, 
   expect degrees(game) == 270.0 and lock.is_at_mouth(game.pose().tip())
   expect game.belly.slime.skin.holds(game.pose())
   expect game.fate == :swallowed and game.rebuff()?.reason == :wrong_teeth
+}
+
+// Tries a press with the right teeth and the wrong ones, and returns whether it was at the keyhole.
+fn square_up_by(lock: Lock, game: Game, helm: Helm) -> Bool {
+  (tip, press) = (game.pose().tip(), Helm { ..helm, squares_up: true })
+  is_docking = lock.is_at_mouth(tip) and game.pose().facing().angle_to(lock.inward).abs() < pi / 4.0
+  var wrong = copy game
+  expect wrong.advance(press).count(it => it == :squared) == 1
+  if not is_docking {
+    // Any other snap is just as it would be with no lock there.
+    var lockless = copy game
+    lockless.locks = []
+    _ = lockless.advance(press)
+    expect wrong.pose() == lockless.pose()
+    return false
+  }
+
+  expect wrong.pose().tip().distance_to(tip) < 1e-9
+  expect wrong.pose().facing().distance_to(lock.inward) < 1e-15
+  expect wrong.pose().beads().all(bead => game.floor.eject(bead, 13.0) == bead)
+  expect wrong.fate == :swallowed and wrong.rebuff() is not none
+
+  // The skin ripples all the time, so it stands still only if a tick was refused.
+  for _ in 0..3 {
+    before = copy wrong.belly.slime.skin.points
+    _ = wrong.advance(helm)
+    expect wrong.belly.slime.skin.points != before
+  }
+
+  var right = copy game
+  right.teeth = lock.teeth
+  expect right.advance(press).has(:unlocked(lock))
+  true
+}
+
+test "at any keyhole, a press from within 45 degrees leaves the tip there, and the right key is in" {
+  set_time_limit(120s)
+  number = each(0..dungeons.all.size)
+  var start = Game(dungeons.all[number]), dice = random.new(number)
+  start.teeth = [:short; 4]
+  for lock in start.locks {
+    var dockings = 0
+    for _ in 0..10 {
+      var game = copy start
+      porch = lock.mouth - lock.inward * 105.0 + lock.inward.across() * (dice.float() - 0.5) * 60.0
+      game.belly = Belly(porch, lock.inward.angle())
+
+      // The slime stays by the door, or drags the key past it.
+      bait = lock.mouth - lock.inward * 45.0 + lock.inward.across() * (dice.float() - 0.5) * 200.0
+      game.smells = [Smell(game.floor, :cheese, bait, :loose)]
+      way = Vector.toward(lock.inward.angle() + (dice.float() - 0.5) * 2.4)
+      for tick in 0..120 {
+        is_near = game.pose().tip().distance_to(lock.mouth) < 25.0
+        helm = if is_near { heading(game, way) } else { pilot.aim_at(game, lock.mouth) }
+        if is_near and tick % 3 == 0 and square_up_by(lock, game, helm) { dockings += 1 }
+        _ = game.advance(helm)
+      }
+    }
+
+    expect dockings >= 20
+  }
 }
