@@ -24,7 +24,7 @@ fn run(edit belly: Belly, wanted: Vector, helm: Helm, ticks: Int) {
   floor = two_rooms()
   gaps = floor.gaps()
   for tick in 0..ticks {
-    expect belly.advance(floor, gaps, wanted, helm, F64(tick) / 60.0)
+    expect belly.advance(floor, gaps, [], wanted, helm, F64(tick) / 60.0)
   }
 }
 
@@ -116,7 +116,7 @@ test "in a gap that runs any way, a key jams at 60 degrees from its line, and sl
   gaps = floor.gaps()
   var belly = Belly(doorway - way * 190.0, way.angle() + degrees.to_radians())
   for tick in 0..700 {
-    expect belly.advance(floor, gaps, way * crawl_speed, Helm {}, F64(tick) / 60.0)
+    expect belly.advance(floor, gaps, [], way * crawl_speed, Helm {}, F64(tick) / 60.0)
     if (belly.key.pose.center - doorway).dot(way) > 100.0 { break }
   }
 
@@ -130,6 +130,7 @@ test "a move that would leave the key outside is refused, and changes nothing" {
   before = copy belly
   expect not belly.advance(
     Floor(List.filled(9, Text("..............."))),
+    [],
     [],
     eastward,
     Helm {},

@@ -176,13 +176,7 @@ pub fn Game.advance(edit self, helm: Helm) -> List<Event> {
   // it square unless the belly refused to move at all.
   claim Swimmer.snap_to.calls.size == if was_on and helm.squares_up { 1 } else { 0 }
   claim if was_on and helm.squares_up {
-    @belly.is_squared_from(old @pose()) or Belly.advance returned false
-  }
-
-  // A snap into a keyhole doesn't swing the tip off it: the key lies straight back from that spot.
-  claim if was_on and helm.squares_up and any lock in @locks { is_docking(old @pose(), lock) } {
-    identical(@pose().center, old @pose().tip() - @pose().facing() * key.half_length)
-      or Belly.advance returned false
+    @belly.is_squared_from(old @pose(), @locks) or Belly.advance returned false
   }
 
   claim if was_on { @has_touched_things(old @gem) }
@@ -226,7 +220,7 @@ pub fn Game.advance(edit self, helm: Helm) -> List<Event> {
   if edit @last_poke is some(poke) and poke.ticks_ago < flinch_ticks { poke.ticks_ago += 1 }
 
   // If the belly refuses a tick, the slime and the key just stay where they were.
-  has_moved = @belly.advance(@floor, @gaps, @wanted_velocity(), helm, @seconds())
+  has_moved = @belly.advance(@floor, @gaps, @locks, @wanted_velocity(), helm, @seconds())
   if has_moved and helm.squares_up { events.push(:squared) }
   @note_jam(edit events)
   if helm.stroke == :forward {
@@ -252,11 +246,6 @@ pub fn Game.advance(edit self, helm: Helm) -> List<Event> {
 }
 
 pub spec fn tells_of_win(events: [Event]) -> Bool { events.any(event => event is :unlocked(_)) }
-
-// The tip is at the keyhole, and the nearest compass point faces into the lock.
-spec fn is_docking(pose: Pose, lock: Lock) -> Bool {
-  lock.is_at_mouth(pose.tip()) and Vector.toward(pose.nearest_square()).dot(lock.inward) > 0.5
-}
 
 // How the key is lying, if it's being paddled forward.
 spec fn Game.paddled(self, helm: Helm) -> Pose? {

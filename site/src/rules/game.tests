@@ -567,12 +567,19 @@ fn square_up_all_over(take game: Game, edit dice: random.Rng, seconds: F64) {
     expect pressed.pose().facing().distance_to(nearest) < 1e-15 and pressed.belly.key.spin == 0.0
     expect pressed.pose().beads().all(bead => game.floor.eject(bead, 13.0) == bead)
 
-    // Only a wall shifts the key, and by no more than an end of its spine has swung.
+    // At a keyhole it's the tip that stays. Otherwise only a wall shifts the key, and by no more
+    // than an end of its spine has swung.
+    tip = game.pose().tip()
+    is_docking = game.locks.any(lock => lock.is_at_mouth(tip) and lock.inward == nearest)
     expect not game.advance(helm).has(:squared)
     shift = pressed.pose().center.distance_to(game.pose().center)
     around = compass.map(way => game.pose().center + way * 10.0)
     is_by_wall = around.any(it => game.floor.eject(it, 44.0) != it)
-    expect shift <= if is_by_wall { 26.0 } else { 0.0 }
+    if is_docking {
+      expect pressed.pose().tip().distance_to(tip) < 1e-9
+    } else {
+      expect shift <= if is_by_wall { 26.0 } else { 0.0 }
+    }
 
     // The skin ripples all the time, so it stands still only if a tick was refused.
     if dice.below(12) == 0 { game = pressed }
@@ -678,7 +685,7 @@ test "at any keyhole, a press from within 45 degrees leaves the tip there, and t
   start.teeth = [:short; 4]
   for lock in start.locks {
     var dockings = 0
-    for _ in 0..10 {
+    for _ in 0..16 {
       var game = copy start
       porch = lock.mouth - lock.inward * 105.0 + lock.inward.across() * (dice.float() - 0.5) * 60.0
       game.belly = Belly(porch, lock.inward.angle())
@@ -686,6 +693,7 @@ test "at any keyhole, a press from within 45 degrees leaves the tip there, and t
       // The slime stays by the door, or drags the key past it.
       bait = lock.mouth - lock.inward * 45.0 + lock.inward.across() * (dice.float() - 0.5) * 200.0
       game.smells = [Smell(game.floor, :cheese, bait, :loose)]
+      game.rats = []
       way = Vector.toward(lock.inward.angle() + (dice.float() - 0.5) * 2.4)
       for tick in 0..120 {
         is_near = game.pose().tip().distance_to(lock.mouth) < 25.0

@@ -29,6 +29,11 @@ pub fn Lock.is_lined_up(self, pose: Pose) -> Bool {
   @depth_of(pose.tip()) - @depth_of(pose.bow()) >= least_lead
 }
 
+// Whether the key's tip is at the keyhole, and squaring up would face it into the lock.
+pub fn Lock.catches_tip(self, pose: Pose) -> Bool {
+  @is_at_mouth(pose.tip()) and Vector.toward(pose.nearest_square()).dot(@inward) > 0.5
+}
+
 pub fn Lock.answer(self, pose: Pose, teeth: Teeth) -> Answer {
   spec is_entering = @is_at_mouth(pose.tip()) and @is_lined_up(pose)
   claim (result == :opens) == (is_entering and teeth == @teeth)

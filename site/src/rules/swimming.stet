@@ -1,6 +1,6 @@
 // How the key moves through the jelly, and what stops it.
 import ./floor { Floor }
-import ./key { Pose, half_spine }
+import ./key { Pose, half_length, half_spine }
 import ./skin { Skin, sleeve }
 import ./slime { Slime }
 import ./vector { Vector }
@@ -86,21 +86,30 @@ pub fn Swimmer.yield_to_walls(edit self, floor: Floor) {
   }
 }
 
-// Turns the key to an angle all at once, and stops its spin. It gets there by small steps, pushing
-// the skin ahead of it, since in one leap an end could jump the skin or land deep in a wall.
-pub fn Swimmer.snap_to(edit self, angle: F64, edit skin: Skin, floor: Floor) {
+// Turns the key to an angle all at once, and stops its spin. It turns about its middle, unless it's
+// given a place to keep its tip. It gets there by small steps, pushing the skin ahead of it, since
+// in one leap an end could jump the skin or land deep in a wall.
+pub fn Swimmer.snap_to(edit self, angle: F64, tip: Vector?, edit skin: Skin, floor: Floor) {
   claim identical(@pose.angle, angle) and @spin == 0.0 and identical(@velocity, old @velocity)
+  claim if tip is some(place) {
+    identical(@pose.center, place - @pose.facing() * half_length)
+  }
 
   turn = @pose.facing().angle_to(Vector.toward(angle))
   for steps_left in reverse 0..snap_steps {
     @pose.angle = angle - turn * F64(steps_left) / F64(snap_steps)
-    @slide_off_walls(floor)
+    if tip is some(place) { @put_tip_at(place) } else { @slide_off_walls(floor) }
     skin.stretch_over(@pose)
   }
 
   // It ends on the very angle, whatever the steps' arithmetic gave.
   @pose.angle = angle
+  if tip is some(place) { @put_tip_at(place) }
   @spin = 0.0
+}
+
+fn Swimmer.put_tip_at(edit self, place: Vector) {
+  @pose.center = place - @pose.facing() * half_length
 }
 
 fn Swimmer.slide_off_walls(edit self, floor: Floor) {
