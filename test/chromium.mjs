@@ -1,5 +1,5 @@
-// Plays the built site in Chromium, for what a page test can't do: type on another keyboard layout,
-// and listen. Time is real here, so the scripts wait for what they expect, and not for a set time.
+// Plays the built site in Chromium, for what a page test can't do, such as typing on another keyboard
+// layout. Time is real here, so the scripts wait for what they expect, and not for a set time.
 import { spawn } from "node:child_process";
 import { once } from "node:events";
 import { mkdtemp, readFile, rm } from "node:fs/promises";
@@ -84,14 +84,26 @@ class Tab {
   }
 }
 
+// This runs in the page, as a prelude. Each frame then takes `frameMs` of the page's time.
+export function takeOverClock() {
+  const request = requestAnimationFrame;
+  let now = 0, lastFrame;
+  window.frameMs = 0;
+  window.requestAnimationFrame = callback => request(frame => {
+    if (frame !== lastFrame) now += frameMs;
+    lastFrame = frame;
+    callback(now);
+  });
+}
+
 // Opens the title screen in a new browser. `prelude` is a script to run before the page's own.
-export async function play(steps, prelude = "") {
+export async function play(steps, prelude = "", graphics = ["--disable-gpu"]) {
   const server = createServer(serve).listen(0, "127.0.0.1");
   const profile = await mkdtemp(join(tmpdir(), "slime-"));
   const chromium = spawn(
     process.env.CHROME_PATH || process.env.CHROME || "chromium",
     [
-      "--headless", "--remote-debugging-pipe", `--user-data-dir=${profile}`, "--disable-gpu",
+      "--headless", "--remote-debugging-pipe", `--user-data-dir=${profile}`, ...graphics,
       "--disable-background-networking", "--autoplay-policy=document-user-activation-required",
       // This is the setting that the page tests go by too.
       ...process.env.STET_NO_BROWSER_SANDBOX === "1" ? ["--no-sandbox"] : [],
@@ -110,7 +122,7 @@ export async function play(steps, prelude = "") {
     await tab.send("Page.enable");
     await tab.send("Page.addScriptToEvaluateOnNewDocument", { source: prelude });
     await tab.visit(`http://127.0.0.1:${server.address().port}/`);
-    await steps(tab);
+    await steps(tab, send);
   } finally {
     chromium.kill();
     await closed;
