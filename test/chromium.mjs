@@ -59,6 +59,10 @@ class Tab {
     await this.until("document.querySelector('canvas[width]')");
   }
 
+  resize(width, height) {
+    return this.send("Emulation.setDeviceMetricsOverride", { width, height, deviceScaleFactor: 1, mobile: false });
+  }
+
   has(selector) { return this.read(`document.querySelector('${selector}') !== null`); }
   key(type, key, code) { return this.send("Input.dispatchKeyEvent", { type, key, code }); }
 
@@ -117,7 +121,7 @@ export async function play(steps, prelude = "", graphics = ["--disable-gpu"]) {
     const { targetId } = await send("Target.createTarget", { url: "about:blank" });
     const { sessionId } = await send("Target.attachToTarget", { targetId, flatten: true });
     const tab = new Tab((method, params) => send(method, params, sessionId));
-    await tab.send("Emulation.setDeviceMetricsOverride", { width: 800, height: 560, deviceScaleFactor: 1, mobile: false });
+    await tab.resize(800, 560);
     await tab.send("Emulation.setFocusEmulationEnabled", { enabled: true });
     await tab.send("Page.enable");
     await tab.send("Page.addScriptToEvaluateOnNewDocument", { source: prelude });

@@ -41,7 +41,11 @@ async function comesBack(tab, browser, name) {
   await assert.doesNotReject(tab.until("differences(before) === 0"), `${name} comes back whole`);
 }
 
-const withGpu = steps => play(steps, `(${takeOverClock})(); (${watch})()`, gpu);
+// Such a GPU is slow, so the window is small.
+const withGpu = steps => play(async (tab, browser) => {
+  await tab.resize(320, 480);
+  await steps(tab, browser);
+}, `(${takeOverClock})(); (${watch})()`, gpu);
 const seconds = "parseFloat(document.querySelector('.clock').textContent)";
 
 await withGpu(async (tab, browser) => {
@@ -59,3 +63,17 @@ await withGpu(async (tab, browser) => {
   await tab.read("frameMs = 100");
   await tab.until(`${seconds} > ${paused}`);
 });
+
+// So does all that the other screens draw, and again after a second reset. The Great Kitchen has one
+// of nearly everything.
+const screens = {
+  "the title": async () => {},
+  "The Great Kitchen": tab => tab.read("document.querySelector('.dungeons li:last-child button').click()"),
+};
+for (const [name, reach] of Object.entries(screens)) {
+  await withGpu(async (tab, browser) => {
+    await reach(tab);
+    await comesBack(tab, browser, name);
+    await comesBack(tab, browser, `${name}, a second time,`);
+  });
+}
