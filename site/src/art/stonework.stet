@@ -16,6 +16,14 @@ pub fn paint(floor: Floor, residents: [Rat]) -> HTMLCanvasElement? {
   canvas.width = ((floor.size().x + 2.0 * margin) * sharpness).to_int_clamped(1, 8000)
   canvas.height = ((floor.size().y + 2.0 * margin) * sharpness).to_int_clamped(1, 8000)
   pen = try canvas.get_context("2d")
+  draw(pen, floor, residents)
+
+  // A browser that resets its graphics hands each canvas back blank.
+  canvas.on_contextrestored(_ => draw(pen, floor, residents))
+  canvas
+}
+
+fn draw(pen: Pen, floor: Floor, residents: [Rat]) {
   pen.scale(sharpness, sharpness)
   pen.translate(margin, margin)
 
@@ -26,8 +34,6 @@ pub fn paint(floor: Floor, residents: [Rat]) -> HTMLCanvasElement? {
   for cell in open { wall_shadows(pen, floor, cell) }
   for cell in solid { bricks(pen, cell, depth_in_rock(floor, cell), edit dice) }
   for cell in open { wall_edges(pen, floor, cell) }
-
-  canvas
 }
 
 pub fn show(pen: Pen, picture: HTMLCanvasElement) {
