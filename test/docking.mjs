@@ -77,4 +77,11 @@ await play(async tab => {
 
   // In Mind the Gap, the key is by the keyhole from 36.5 s to 40 s.
   for (const size of [[667, 375], [568, 320]]) await drift(tab, 3, size, 41);
+
+  // These doors are in a north wall and a south one. The screens leave the pads a narrow gap, none,
+  // a wide one, and a row of their own.
+  for (const size of [[568, 320], [480, 320], [844, 390], [320, 560]]) {
+    await drift(tab, 4, size, 10);
+    await drift(tab, 10, size, 24);
+  }
 }, `(${takeOverClock})(); (${spy})()`);
