@@ -161,6 +161,15 @@ main { height: 100dvh; outline: none; }
   .bar { padding-block: 0; }
   .hint { min-height: 0; padding-block: 0.2rem; font-size: 0.85rem; }
   .advice p { padding-block: 0; }
+
+  /* The pads rest on the hint, so its button floats above them, or they'd drop as the slime woke. */
+  .hint button { position: absolute; bottom: calc(100% + 5.6rem); left: 50%; translate: -50%; }
+}
+
+/* Where there's room, it goes between them, and the picture ends above it. */
+@media (pointer: coarse) and (height < 32rem) and (width >= 35rem) {
+  .hint button { bottom: calc(100% + 0.3rem); left: calc(50% + 2.6rem); }
+  .dungeon:has(.hint button) .stage { margin-bottom: 3.3rem; }
 }
 
 /* Cards */

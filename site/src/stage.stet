@@ -1,6 +1,7 @@
 // The canvas, and the loop that draws each frame on it.
 import browser
 import ./art/camera { Camera }
+import ./art/framing
 import ./art/ink { Pen }
 import ./art/markers { Patch }
 import ./art/stonework
@@ -41,22 +42,25 @@ fn animate(canvas: HTMLCanvasElement) {
     goal = shot(screen)
     var camera = last_camera else goal
     camera.glide(goal, seconds)
-    last_camera = camera
+
+    // The glide and the ticks can each spoil the framing, which the pointer's aim needs too.
+    pads = pads_over(canvas)
+    keep_docking_in_view(edit camera, screen, pads)
     session.pass_time(seconds, controls.pointer.map(it => camera.to_world(it.pixel, screen)))
+    keep_docking_in_view(edit camera, screen, pads)
+    last_camera = camera
 
     begin_frame(canvas, pen, camera, screen)
     if stones is some(picture) { stonework.show(pen, picture) }
     session.scene.draw(pen, session.game)
-    if session.phase is :playing | :paused { draw_markers(canvas, pen, camera, screen) }
+    if session.phase is :playing | :paused { draw_markers(pen, camera, screen, pads) }
   }
 }
 
-fn draw_markers(canvas: HTMLCanvasElement, pen: Pen, camera: Camera, screen: Vector) {
+fn draw_markers(pen: Pen, camera: Camera, screen: Vector, pads: [Patch]) {
   pen.reset_transform()
   pen.scale(pixel_density(), pixel_density())
-  for marker in markers.arrange(session.game, camera, screen, pads_over(canvas)) {
-    markers.draw(pen, marker)
-  }
+  for marker in markers.arrange(session.game, camera, screen, pads) { markers.draw(pen, marker) }
 }
 
 // On a phone that's held sideways, the pads float over the picture.
@@ -64,9 +68,11 @@ fn pads_over(canvas: HTMLCanvasElement) -> List<Patch> {
   frame = canvas.get_bounding_client_rect()
   var patches = List<Patch>()
   for pad in document.query_selector_all(".pads button") {
+    // A pad's box shrinks a little while it's pressed, which mustn't move the picture.
     box = pad.get_bounding_client_rect()
-    reach = Vector { x: box.width, y: box.height } / 2.0
-    patches.push(Patch { center: Vector { x: box.x - frame.x, y: box.y - frame.y } + reach, reach })
+    center = Vector { x: box.x + box.width / 2.0 - frame.x, y: box.y + box.height / 2.0 - frame.y }
+    reach = Vector { x: F64(pad.offset_width), y: F64(pad.offset_height) } / 2.0
+    patches.push(Patch { center, reach })
   }
 
   patches
@@ -79,6 +85,11 @@ fn shot(screen: Vector) -> Camera {
   to_lock = session.game.locks.map(lock => lock.mouth.distance_to(heart)).min() else 1000.0
   closeness = if prefers_stillness() { 0.0 } else { 1.0 - ink.ease(to_lock, 120.0, 240.0) }
   Camera.on(heart, world, screen, 1.0 + 0.3 * closeness)
+}
+
+fn keep_docking_in_view(edit camera: Camera, screen: Vector, pads: [Patch]) {
+  if session.phase is :title | :ready { return }
+  framing.frame_docking(edit camera, session.game.pose().center, session.game.locks, screen, pads)
 }
 
 fn prefers_stillness() -> Bool {

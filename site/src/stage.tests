@@ -5,7 +5,7 @@ import ./rules/swimming { Helm }
 import ./rules/vector { Vector }
 import ./visitor {
   canvas, color_in, color_in_pantry, coral, dock_in_the_pantry, enter, first_dungeon, hold,
-  is_key_drawn_as_in, phone, title_screen,
+  is_key_drawn_as_in, middle_of, phone, title_screen,
 }
 
 with test_tabs
@@ -255,7 +255,12 @@ test "on any touch screen and under any hint, the pads stay put as one of them w
     pads = tab.bounding_boxes(css(".pads button"))
     expect not pads.any(pad => pad.overlaps(tab.bounding_box("Wake the slime")))
     tab.tap("Paddle")
-    expect not tab.is_visible("Wake the slime") and tab.bounding_boxes(css(".pads button")) == pads
-    expect pads.all(pad => min(pad.width, pad.height) >= 44.0)
+    expect not tab.is_visible("Wake the slime")
+
+    // A pad that has just been pressed is a little smaller, about the same middle.
+    for i, pad in tab.bounding_boxes(css(".pads button")) {
+      expect middle_of(pad).distance_to(middle_of(pads[i])) < 0.01
+      expect min(pad.width, pad.height) >= 44.0
+    }
   }
 }

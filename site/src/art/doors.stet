@@ -34,6 +34,12 @@ pub fn extent(lock: Lock) -> (Vector, Vector) {
   (lock.mouth + lock.inward * 27.0 + along * 61.0, along * 139.0 + at(along.y, along.x) * 41.0)
 }
 
+// The same for just the keyhole's brass case, with room for it to rattle.
+pub fn keyhole_extent(lock: Lock) -> (Vector, Vector) {
+  along = along_wall(lock)
+  (lock.mouth + lock.inward * 33.0, along * 27.0 + at(along.y, along.x) * 35.5)
+}
+
 fn leaves(pen: Pen, opened: F64) {
   ink.slab(pen, -1.5, -78.0, 53.0, 156.0, 3.0, "#1c1208")
   ink.slab(pen, 0.0, -73.0, 48.0, 146.0, 0.0, "#fff3c4")
