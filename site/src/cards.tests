@@ -130,3 +130,24 @@ test "the rats wait for the slime to wake and stop in a pause, and R puts everyt
   wait(3s)
   expect is_drawn_as_in(tab, start) and visitor.picture(tab) == "The slime is asleep"
 }
+
+test "the result ignores Escape and P, and starts over at Back or Escape with Shift, Ctrl or Alt" {
+  set_time_limit(120s)
+  tab = visitor.first_dungeon()
+  visitor.dock_in_the_pantry(tab)
+  wait(2s)
+  for key in ["escape", "p"] {
+    tab.press(key)
+    expect tab.is_visible("You opened The Pantry in 8.9 s.")
+  }
+
+  // The event is how a browser tells a card of a phone's Back.
+  request = each("shift+escape", "ctrl+escape", "alt+escape", "Back")
+  if request == "Back" { tab.fire_event(css("dialog"), "cancel") } else { tab.press(request) }
+  wait(200ms)
+  expect visitor.picture(tab) == "The slime is asleep" and visitor.clock(tab) == "0.0 s"
+  expect not tab.is_visible(css("dialog"))
+
+  tab.click("All dungeons")
+  expect tab.texts(css(".dungeons li:first-child .best")) == ["8.9 s"]
+}

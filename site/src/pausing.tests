@@ -5,8 +5,8 @@ import ./rules/game { Game }
 import ./rules/swimming { Helm }
 import ./rules/vector { Vector }
 import ./visitor {
-  any_phone, click_at, clock, color_in, coral, first_dungeon, land, middle_of, phone, tall_teeth,
-  tap_with_second_finger,
+  any_phone, click_at, clock, color_in, coral, dock_in_the_pantry, first_dungeon, land, middle_of,
+  phone, picture, tall_teeth, tap_with_second_finger,
 }
 
 with test_tabs
@@ -127,4 +127,19 @@ test "off the card's buttons only P, Escape and R end a pause, and a phone's Bac
     expect tab.is_visible("Paused") == not endings.has(key)
     if not tab.is_visible("Paused") { tab.press("p") }
   }
+}
+
+test "once the key is in the lock, nothing pauses the game, and the result comes as usual" {
+  tab = first_dungeon()
+  dock_in_the_pantry(tab)
+  expect picture(tab) == "The key is in the lock" and not tab.is_visible(card)
+  for key in ["p", "escape"] {
+    tab.press(key)
+    expect not tab.is_visible(card)
+  }
+
+  tab.click("Pause")
+  expect not tab.is_visible(card)
+  wait(2s)
+  expect tab.is_visible("You opened The Pantry in 8.9 s.")
 }
