@@ -11,7 +11,7 @@ import ./sound
 import ./touch { Button }
 
 // A tap outside the card asks it to close, as does a phone's Back, and neither may end a pause.
-// Escape is heard with the other keys, in app.stet.
+// Escape is heard with the other keys, in input/keyboard.stet.
 pub view PauseCard() {
   <dialog.Dialog aria-label="Paused" on.close={}>
     <h2>"Paused"</h2>
@@ -60,6 +60,9 @@ pub view Instructions() {
   </dl>
 }
 
+// A browser asks this card to close at a phone's Back, and at Escape with Shift, Ctrl or Alt, which
+// is no shortcut. There's nothing left to play behind it, so the dungeon starts over. Escape alone
+// is a shortcut, and never gets here.
 pub view ResultCard() {
   <dialog.AlertDialog aria-label="Result" on.close={session.restart()}>
     if session.win is some(win) { <Victory win={win}/> } else { <Defeat/> }

@@ -5,15 +5,6 @@ import ./rules/vector { Vector }
 
 pub type Control = left | right | forward | backward
 
-// Letters go by their place on the keyboard, so that they form a cluster in any layout.
-pub table control_for(code: Str) -> Control? {
-  "ArrowLeft" or "KeyA"  => :left
-  "ArrowRight" or "KeyD" => :right
-  "ArrowUp" or "KeyW"    => :forward
-  "ArrowDown" or "KeyS"  => :backward
-  else                   => none
-}
-
 // Each control is filed under whatever holds it, since two keys can hold the same one.
 var held = Map<Text, Control>()
 

@@ -24,6 +24,13 @@ pub fn toggle() {
   wake()
 }
 
+// To a browser, a mouse counts as it goes down, and a finger as it lifts. A screen reader clicks.
+task hear_clicks {
+  window.on_pointerdown(_ => wake(), capture: true)
+  window.on_pointerup(_ => wake(), capture: true)
+  window.on_click(_ => wake(), capture: true)
+}
+
 // Each click, tap and key press calls this, since a browser may refuse audio at any other time.
 pub fn wake() {
   if @is_muted { return }
