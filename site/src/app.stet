@@ -1,21 +1,15 @@
 // The Key Inside the Slime: a game in which you're a key that a slime has swallowed.
 import ./cards { PauseCard, ResultCard }
 import ./heading { Heading }
-import ./input/keyboard
+import ./input/pads { Pads }
+import ./input/taps { Button }
 import ./narration
-import ./pads { Pads }
 import ./session
 import ./stage { Stage }
 import ./title { Title }
-import ./touch { Button }
 
 view Page() {
-  <main
-    tabindex="-1"
-    // By the time that a finger lifts, its pad may have gone, or be behind a card.
-    on.pointerup={pads.let_go(event)}
-    on.pointercancel={pads.let_go(event)}
-  >
+  <main tabindex="-1">
     if session.phase == :title { <Title/> } else { <Dungeon/> }
   </main>
 }

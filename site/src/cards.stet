@@ -1,6 +1,7 @@
 // The cards that come up over the dungeon, at a pause or at the end.
 import widgets/dialog
 import ./badge { KeyBadge }
+import ./input/taps { Button }
 import ./medals { Awards }
 import ./narration
 import ./progress
@@ -8,7 +9,6 @@ import ./rules/dungeons
 import ./rules/records { Record }
 import ./session
 import ./sound
-import ./touch { Button }
 
 // A tap outside the card asks it to close, as does a phone's Back, and neither may end a pause.
 // Escape is heard with the other keys, in input/keyboard.stet.
@@ -17,7 +17,7 @@ pub view PauseCard() {
     <h2>"Paused"</h2>
     <Patterns/>
     <Instructions/>
-    <label on.touchend={if touch.takes_tap(event.handle) { sound.toggle() }}>
+    <label on.touchend={if taps.takes_tap(event.handle) { sound.toggle() }}>
       <input type="checkbox" role="switch" checked={not sound.is_muted} on.change={sound.toggle()}/>
       "Sound"
     </label>

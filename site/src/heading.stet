@@ -2,10 +2,10 @@
 import icons { Icon }
 import widgets/tooltips
 import ./badge { KeyBadge }
+import ./input/taps { Button }
 import ./narration
 import ./session
 import ./sound
-import ./touch { Button }
 
 pub view Heading() {
   <header class="bar">

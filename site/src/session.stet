@@ -1,6 +1,7 @@
 // The game that's being played, and the clock that drives it.
 import ./art/scene { Scene }
-import ./controls { Control }
+import ./input/controls { Steering }
+import ./input/pointer
 import ./progress
 import ./rules/dungeons
 import ./rules/game { Event, Game }
@@ -9,7 +10,6 @@ import ./rules/plan { Plan }
 import ./rules/records { Record }
 import ./rules/swimming { Helm }
 import ./rules/urge { tick_seconds }
-import ./rules/vector { Vector }
 import ./sound
 
 // How long the last animation has to itself, before the result is shown.
@@ -45,7 +45,7 @@ fn load(plan: Plan, phase: Phase) {
   @scene = Scene(@game)
   @phase = phase
   @is_snap_due = false
-  controls.lift_pointers()
+  pointer.lift_all()
 }
 
 pub fn enter(number: Int) {
@@ -66,24 +66,21 @@ pub fn pause() {
 
   if @phase == :playing and @game.fate is :swallowed { @phase = :paused }
   @is_snap_due = false
-  controls.lift_pointers()
+  pointer.lift_all()
 }
 
-// A key that's let go in another window is never reported, so leaving lets go of them all.
 task pause_when_left {
   loop {
     await Window.wait_for(["blur"])
     pause()
-    controls.release_all()
   }
 }
 
 // The first touch of a control wakes the slime.
-pub fn take_hold(holder: Str, control: Control) {
+pub fn wake() {
   claim if old @phase == :paused { @phase == :paused and identical(@game, old @game) }
 
   if @phase == :ready { play() }
-  controls.hold(holder, control)
 }
 
 // Squares the key up in the next tick. If the slime is asleep, this only wakes it.
@@ -92,16 +89,10 @@ pub fn square_up() {
   claim identical(@game, old @game)
 
   if @phase == :playing { @is_snap_due = true }
-  if @phase == :ready { play() }
+  wake()
 }
 
-pub fn point(id: Int, pixel: Vector) {
-  if @phase == :ready { play() }
-  controls.press_pointer(id, pixel)
-}
-
-// `aim` is the place in the dungeon that the pointer is held on.
-pub fn pass_time(seconds: F64, aim: Vector?) {
+pub fn pass_time(seconds: F64, steering: Steering) {
   // Nothing moves in a pause, whatever is held.
   claim if old @phase == :paused {
     @phase == :paused and identical(@game, old @game) and identical(@scene, old @scene)
@@ -115,17 +106,17 @@ pub fn pass_time(seconds: F64, aim: Vector?) {
     @spare_seconds -= tick_seconds
     match @phase {
       :title => _ = advance(lobby.helm(@game))
-      :playing => tick(next_helm(aim))
+      :playing => tick(next_helm(steering))
       else => @scene.advance(@game, Helm {}, [])
     }
   }
 }
 
-fn next_helm(aim: Vector?) -> Helm {
+fn next_helm(steering: Steering) -> Helm {
   // A press goes to one tick, and is then used up.
   claim result.squares_up == old @is_snap_due and not @is_snap_due
 
-  helm = Helm { ..controls.helm(@game.pose(), aim), squares_up: @is_snap_due }
+  helm = Helm { ..steering.helm(@game.pose()), squares_up: @is_snap_due }
   @is_snap_due = false
   helm
 }

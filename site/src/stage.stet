@@ -5,7 +5,10 @@ import ./art/framing
 import ./art/ink { Pen }
 import ./art/markers { Patch }
 import ./art/stonework
-import ./controls
+import ./input/controls { Steering }
+import ./input/keyboard
+import ./input/pads
+import ./input/pointer
 import ./narration
 import ./rules/vector { Vector }
 import ./session
@@ -17,16 +20,26 @@ pub view Stage() {
   <canvas
     role="img"
     aria-label={narration.description(session.game)}
-    on.pointerdown={if event.button == 0 { session.point(event.id, pixel_of(event)) }}
-    on.pointermove={controls.move_pointer(event.id, pixel_of(event))}
-    on.pointerup={controls.lift_pointer(event.id)}
-    on.pointercancel={controls.lift_pointer(event.id)}
+    on.pointerdown={if event.button == 0 { point(event) }}
+    on.pointermove={pointer.move(event)}
+    on.pointerup={pointer.lift(event)}
+    on.pointercancel={pointer.lift(event)}
     on.contextmenu={event.prevent_default()}
     on.mount={await animate(element)}
   ></canvas>
 }
 
-fn pixel_of(event: PointerEvent) -> Vector { Vector { x: event.x, y: event.y } }
+fn point(event: PointerEvent) {
+  pointer.press(event)
+  session.wake()
+}
+
+fn steering(camera: Camera, screen: Vector) -> Steering {
+  Steering {
+    held: keyboard.held + pads.held,
+    aim: pointer.pixel.map(pixel => camera.to_world(pixel, screen)),
+  }
+}
 
 fn animate(canvas: HTMLCanvasElement) {
   pen = canvas.get_context("2d") else return
@@ -46,7 +59,7 @@ fn animate(canvas: HTMLCanvasElement) {
     // The glide and the ticks can each spoil the framing, which the pointer's aim needs too.
     pads = pads_over(canvas)
     keep_docking_in_view(edit camera, screen, pads)
-    session.pass_time(seconds, controls.pointer.map(it => camera.to_world(it.pixel, screen)))
+    session.pass_time(seconds, steering(camera, screen))
     keep_docking_in_view(edit camera, screen, pads)
     last_camera = camera
 

@@ -1,9 +1,9 @@
 // The keyboard: what each key does, from its going down to its coming up.
 import browser
 import widgets/shortcuts { Command }
-import ../controls { Control }
 import ../session
 import ../sound
+import ./controls { Control }
 
 type Role = steers(Control) | squares_up | may_be_shortcut
 
@@ -28,6 +28,11 @@ const commands = [
 
 var listener = shortcuts.Listener()
 
+// The steering keys that are down, by their codes, since two can hold the same control.
+var down = Map<Text, Control>()
+
+pub live held = @down.values()
+
 // Once Space has been down during play, it presses no button until it has been let go.
 var is_space_from_play = false
 
@@ -36,6 +41,9 @@ var is_space_from_play = false
 task hear_keys {
   window.on_keydown(event => press(event), capture: true)
   window.on_keyup(event => release(event), capture: true)
+
+  // A key that's let go in another window is never reported, so leaving lets go of them all.
+  window.on_blur(_ => @down = Map())
 }
 
 fn press(event: KeyboardEvent) {
@@ -50,7 +58,7 @@ fn press(event: KeyboardEvent) {
 
 fn release(event: KeyboardEvent) {
   match role_of(event.code) {
-    :steers(_) => controls.release(event.code)
+    :steers(_) => _ = @down.swap_remove(event.code)
     // It's as Space comes up that a browser presses the button that has the focus.
     :squares_up => if @is_space_from_play or is_in_play() { event.prevent_default() }
     :may_be_shortcut => {}
@@ -68,13 +76,10 @@ fn steer(event: KeyboardEvent, control: Control) {
 
   // The arrows still scroll the menu and the cards.
   if is_in_play() { event.prevent_default() }
+  @down[event.code] = control
 
   // A key that's still down from the last attempt doesn't start the next.
-  if event.repeat {
-    controls.hold(event.code, control)
-  } else {
-    session.take_hold(event.code, control)
-  }
+  if not event.repeat { session.wake() }
 }
 
 fn square_up(event: KeyboardEvent) {

@@ -1,7 +1,7 @@
 // Pressing buttons on a touch screen, where other fingers may be down.
 import test_tabs { BrowserTab, becomes_true, css, wait }
-import ./rules/vector { Vector }
-import ./visitor {
+import ../rules/vector { Vector }
+import ../visitor {
   any_phone, canvas, click_at, clock, dock_in_the_pantry, land, middle_of, phone, picture, slide,
   tap_with_second_finger,
 }

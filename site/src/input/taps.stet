@@ -1,7 +1,7 @@
 // Buttons that answer a tap wherever the other fingers are. A browser makes no click of a tap if
 // another finger was down at any time during it, so those taps are spotted here.
 import browser
-import ./rules/vector { Vector }
+import ../rules/vector { Vector }
 
 // A finger that strays further than this many pixels is sliding, and not tapping.
 const tap_range = 10.0
@@ -11,12 +11,7 @@ data Finger { start: Vector, has_slid: Bool = false, has_had_company: Bool = fal
 // Each is filed under its touch's identifier, and is kept until the next finger lands.
 var fingers = Map<Int, Finger>()
 
-// While a browser is panning with one finger, it sends only touch events for the others.
-pub var are_pointers_lost = false
-
 task follow_fingers {
-  window.on_pointercancel(_ => @are_pointers_lost = true, capture: true)
-  window.on_pointerdown(_ => @are_pointers_lost = false, capture: true)
   window.on_touchstart(event => note_landing(event), capture: true, passive: true)
   window.on_touchmove(event => note_move(event), capture: true, passive: true)
 }
