@@ -1,7 +1,7 @@
 // The cards that come up over the dungeon, at a pause or at the end.
 import widgets/dialog
 import ./badge { KeyBadge }
-import ./input/taps { Button }
+import ./input/taps { Button, Switch }
 import ./medals { Awards }
 import ./narration
 import ./progress
@@ -17,10 +17,7 @@ pub view PauseCard() {
     <h2>"Paused"</h2>
     <Patterns/>
     <Instructions/>
-    <label on.touchend={if taps.takes_tap(event.handle) { sound.toggle() }}>
-      <input type="checkbox" role="switch" checked={not sound.is_muted} on.change={sound.toggle()}/>
-      "Sound"
-    </label>
+    <Switch is_on={not sound.is_muted} on.press={sound.toggle()}>"Sound"</Switch>
     <footer>
       <Button class="ghost" on.press={session.leave()}>"Dungeons"</Button>
       <Button on.press={session.restart()}>"Start over"</Button>

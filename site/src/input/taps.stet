@@ -1,7 +1,20 @@
-// Buttons that answer a tap wherever the other fingers are. A browser makes no click of a tap if
-// another finger was down at any time during it, so those taps are spotted here.
+// A button and a switch that answer a tap wherever the other fingers are. A browser makes no click
+// of a tap if another finger was down at any time during it, so those taps are spotted here.
 import browser
 import ../rules/vector { Vector }
+
+pub view Button(on.press, children: view(), ...button) {
+  <button ... on.click={on.press()} on.touchend={if takes_tap(event.handle) { on.press() }}>
+    children()
+  </button>
+}
+
+pub view Switch(is_on: Bool, on.press, children: view()) {
+  <label on.touchend={if takes_tap(event.handle) { on.press() }}>
+    <input type="checkbox" role="switch" checked={is_on} on.change={on.press()}/>
+    children()
+  </label>
+}
 
 // A finger that strays further than this many pixels is sliding, and not tapping.
 const tap_range = 10.0
@@ -39,7 +52,7 @@ fn place_of(touch: Touch) -> Vector { Vector { x: touch.screen_x, y: touch.scree
 
 // For a control's `on.touchend`. Returns true for a tap that the control has to answer by itself.
 // The browser is left to click only for a lone finger that's still on the control.
-pub fn takes_tap(handle: EventHandle) -> Bool {
+fn takes_tap(handle: EventHandle) -> Bool {
   event = browser.event_of(handle)?.as<TouchEvent>() else panic("a touchend is a touch event")
   control = event.current_target?.as<Node>() else panic("a control is an element")
   touch = event.changed_touches.first_where(it => control.contains(it.target.as<Node>()))
@@ -48,12 +61,6 @@ pub fn takes_tap(handle: EventHandle) -> Bool {
   is_on = control.contains(document.element_from_point(touch.client_x, touch.client_y))
   if (finger.has_had_company or not is_on) and event.cancelable { event.prevent_default() }
   finger.has_had_company and is_on and not finger.has_slid
-}
-
-pub view Button(on.press, children: view(), ...button) {
-  <button ... on.click={on.press()} on.touchend={if takes_tap(event.handle) { on.press() }}>
-    children()
-  </button>
 }
 
 // The card that was up when the latest pointer landed.
