@@ -2,7 +2,7 @@
 import ./rules/game { Game }
 import ./rules/key { Teeth }
 import ./rules/lock { Refusal }
-import ./rules/urge { ticks_per_second }
+import ./rules/ticks { ticks_per_second }
 
 // Some of the numbers here come from the browser's storage, which may hold anything.
 must only panic explicitly

@@ -4,12 +4,13 @@ import ./input/controls { Steering }
 import ./input/pointer
 import ./progress
 import ./rules/dungeons
-import ./rules/game { Event, Game }
+import ./rules/event { Event }
+import ./rules/game { Game }
 import ./rules/lobby
 import ./rules/plan { Plan }
 import ./rules/records { Record }
 import ./rules/swimming { Helm }
-import ./rules/urge { tick_seconds }
+import ./rules/ticks { tick_seconds }
 import ./sound
 
 // How long the last animation has to itself, before the result is shown.

@@ -1,7 +1,7 @@
 // Every sound is a few sliding tones, so there's nothing to load.
 import browser
 import storage
-import ./rules/game { Event }
+import ./rules/event { Event }
 
 // It slides from one pitch to another, in hertz. Its times are in seconds.
 data Tone {

@@ -2,12 +2,13 @@
 // nothing in it affects the game.
 import browser
 import math { pi }
-import ../rules/game { Event, Game, rattle_ticks }
+import ../rules/event { Event }
+import ../rules/game { Game, rattle_ticks }
 import ../rules/lock { Lock }
 import ../rules/slime { Slime, crawl_speed }
 import ../rules/smell { Smell }
 import ../rules/swimming { Helm }
-import ../rules/urge { tick_seconds }
+import ../rules/ticks { tick_seconds }
 import ../rules/vector { Vector }
 import ./brass
 import ./doors

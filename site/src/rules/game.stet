@@ -1,16 +1,19 @@
 // One attempt at a dungeon, from the first tick until the key is in a lock or down a drain.
 import ./belly { Belly }
-import ./floor { Cell, Floor, Gap }
+import ./event { Event, tells_of_win }
+import ./floor { Floor, Gap }
+import ./food { accounts_for, are_unbitten, are_well_kept, feeding_adds_up }
 import ./key { Pose, Teeth, Tooth }
 import ./lock { Lock, Refusal }
-import ./pilfering { are_fresh, are_well_kept, has_had_turn, is_out_of_reach }
+import ./pilfering { has_had_turn, is_out_of_reach }
 import ./plan { Anvil, Lure, Plan }
 import ./rat { Rat }
 import ./scent { Scent }
 import ./slime { Slime, crawl_speed, flinch_speed }
-import ./smell { Smell }
+import ./smell { Smell, are_fresh }
 import ./swimming { Helm, Swimmer }
-import ./urge { Poke, Urge, flinch_ticks, ticks_per_second }
+import ./ticks { ticks_per_second }
+import ./urge { Poke, Urge, flinch_ticks }
 import ./vector { Vector }
 import ./winch { Winch }
 
@@ -30,22 +33,6 @@ pub const rattle_ticks = 60
 pub data Rebuff { lock: Lock, reason: Refusal, tick: Int }
 
 pub type Fate = swallowed | unlocked(lock: Lock) | drained(drain: Vector)
-
-// Something that's worth a sound or a splash.
-pub type Event =
-  | squared
-  | poked(spot: Vector)
-  | ate(place: Vector)
-  | cracked(place: Vector)
-  | stole(place: Vector)
-  | dropped(place: Vector)
-  | jammed(gap: Gap)
-  | gate_opened(gate: List<Cell>)
-  | recut(anvil: Anvil)
-  | took_gem(place: Vector)
-  | refused(lock: Lock)
-  | unlocked(lock: Lock)
-  | drained
 
 pub type Game {
   pub readonly floor: Floor,
@@ -245,53 +232,9 @@ pub fn Game.advance(edit self, helm: Helm) -> List<Event> {
   events
 }
 
-pub spec fn tells_of_win(events: [Event]) -> Bool { events.any(event => event is :unlocked(_)) }
-
 // How the key is lying, if it's being paddled forward.
 spec fn Game.paddled(self, helm: Helm) -> Pose? {
   if helm.stroke == :forward { @pose() } else { none }
-}
-
-// A jar stays as it is until the tip is paddled into it, and is never sealed again. Neither a jar
-// nor a drain ever moves.
-spec fn is_same_piece(now: Smell, before: Smell, thrust: Pose?) -> Bool {
-  stays_sealed =
-    before.keeping == :sealed and not (thrust is some(pose) and before.is_jar_at_tip(pose))
-  now.lure == before.lure
-    and (now.keeping == :sealed) == stays_sealed
-    and (not (stays_sealed or before.lure == :drain) or identical(now.place, before.place))
-}
-
-spec fn are_unbitten(now: [Smell], before: [Smell], thrust: Pose?) -> Bool {
-  now.size == before.size and every i, smell in before {
-    is_same_piece(now[i], smell, thrust) and now[i].bites_left == smell.bites_left
-  }
-}
-
-// `gone` is the position of the piece that has been eaten up, or is past the end if none has. Food
-// never regains a bite, and loses one only if it's loose.
-spec fn accounts_for(now: [Smell], before: [Smell], gone: Int, thrust: Pose?) -> Bool {
-  is_one_gone = gone < before.size
-  now.size == before.size - (if is_one_gone { 1 } else { 0 })
-    and (not is_one_gone or before[gone].bites_left == 1)
-    and every i, smell in now {
-      was = before[if i < gone { i } else { i + 1 }]
-      is_bitten = smell.keeping == :loose and smell.bites_left == was.bites_left - 1
-      is_same_piece(smell, was, thrust) and (is_bitten or smell.bites_left == was.bites_left)
-    }
-}
-
-// If the rest of a tick bites nothing, then whatever accounts for the feeding accounts for it all.
-proof fn feeding_adds_up(fed: [Smell], unfed: [Smell], before: [Smell], thrust: Pose?) {
-  require are_unbitten(unfed, before, thrust)
-  require identical(fed, unfed)
-    or any gone in 0..=unfed.size { accounts_for(fed, unfed, gone, none) }
-  claim any gone in 0..=before.size { accounts_for(fed, before, gone, thrust) }
-
-  prove accounts_for(unfed, before, before.size, thrust)
-  prove every gone in 0..=unfed.size {
-    if accounts_for(fed, unfed, gone, none) { accounts_for(fed, before, gone, thrust) }
-  }
 }
 
 // A jammed slime bounces, so a jam begins when it strains and goes on while the key is caught.

@@ -1,6 +1,7 @@
 import math { pi }
 import random
 import ./dungeons
+import ./floor { Cell }
 import ./pilot
 import ./swimming { Stroke, Turn }
 

@@ -1,27 +1,10 @@
 // What the rats do to the food: pick it up, run off with it, and drop it when the key touches them.
 import ./belly { Belly }
+import ./event { Event, tells_of_win }
 import ./floor { Floor }
-import ./game { Event, tells_of_win }
+import ./food { are_well_kept }
 import ./rat { Rat, daze_ticks, rat_radius }
-import ./smell { Keeping, Smell }
-
-// No scent is stale: each has spread from where its source is now, over the floor as it is now.
-pub spec fn are_fresh(smells: [Smell], floor: Floor) -> Bool {
-  every smell in smells { smell.scent.is_fresh(floor, smell.place) }
-}
-
-// What's carried is food, and is just where its rat is. That rat isn't dazed, and has nothing else.
-pub spec fn are_well_kept(smells: [Smell], rats: [Rat]) -> Bool {
-  every i, smell in smells {
-    if smell.keeping is :carried(number) {
-      smell.lure != :drain
-        and 0 <= number < rats.size
-        and identical(smell.place, rats[number].place)
-        and not rats[number].is_dazed()
-        and every j in 0..i { smells[j].keeping != smell.keeping }
-    }
-  }
-}
+import ./smell { Keeping, Smell, are_fresh }
 
 // Rats only move food about. They leave alone jars, drains and loose food that the slime covers.
 pub spec fn are_only_moved(now: [Smell], before: [Smell], belly: Belly) -> Bool {

@@ -1,7 +1,7 @@
 // A rat, which runs to and fro along its path. Nothing but a shut gate is ever in its way.
 import ./floor { Floor }
 import ./slime { crawl_speed }
-import ./urge { ticks_per_second }
+import ./ticks { ticks_per_second }
 import ./vector { Vector }
 
 // This is in pixels a tick.

@@ -1,7 +1,7 @@
 // The player's best results, and the medals that they earn.
 import json { Json }
 import ./plan { Plan }
-import ./urge { ticks_per_second }
+import ./ticks { ticks_per_second }
 
 pub type Medal = door | gem | speed
 

@@ -31,3 +31,8 @@ pub fn Smell.move_to(edit self, floor: Floor, place: Vector) {
 pub fn Smell.is_jar_at_tip(self, pose: Pose) -> Bool {
   @keeping == :sealed and pose.tip().distance_to(@place) < jar_radius
 }
+
+// No scent is stale: each has spread from where its source is now, over the floor as it is now.
+pub spec fn are_fresh(smells: [Smell], floor: Floor) -> Bool {
+  every smell in smells { smell.scent.is_fresh(floor, smell.place) }
+}

@@ -1,10 +1,6 @@
 // The slime's whole mind: it heads for the strongest smell, unless a recent poke turns it away.
 import ./vector { Vector }
 
-// The world moves on in ticks of equal length.
-pub const ticks_per_second = 60
-pub const tick_seconds = 1.0 / F64(ticks_per_second)
-
 // How long a poke counts as recent.
 pub const flinch_ticks = 75
 
