@@ -20,4 +20,5 @@ pub type Event =
   | unlocked(lock: Lock)
   | drained
 
+// The page saves a win when it hears of it, so it has to hear of each one, and of no other.
 pub spec fn tells_of_win(events: [Event]) -> Bool { events.any(event => event is :unlocked(_)) }

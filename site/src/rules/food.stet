@@ -17,11 +17,17 @@ pub spec fn are_well_kept(smells: [Smell], rats: [Rat]) -> Bool {
   }
 }
 
+// `thrust` is how the key is lying, if it's being paddled forward. The proof of a tick is too slow
+// if it looks into this geometry.
+spec fn is_struck(jar: Smell, thrust: Pose?) -> Bool {
+  opaque
+  thrust is some(pose) and jar.is_jar_at_tip(pose)
+}
+
 // A jar stays as it is until the tip is paddled into it, and is never sealed again. Neither a jar
 // nor a drain ever moves.
 spec fn is_same_piece(now: Smell, before: Smell, thrust: Pose?) -> Bool {
-  stays_sealed =
-    before.keeping == :sealed and not (thrust is some(pose) and before.is_jar_at_tip(pose))
+  stays_sealed = before.keeping == :sealed and not is_struck(before, thrust)
   now.lure == before.lure
     and (now.keeping == :sealed) == stays_sealed
     and (not (stays_sealed or before.lure == :drain) or identical(now.place, before.place))
@@ -44,6 +50,17 @@ pub spec fn accounts_for(now: [Smell], before: [Smell], gone: Int, thrust: Pose?
       is_bitten = smell.keeping == :loose and smell.bites_left == was.bites_left - 1
       is_same_piece(smell, was, thrust) and (is_bitten or smell.bites_left == was.bites_left)
     }
+}
+
+// No food is copied or lost. A piece goes only with its last bite, and the rest keep their order.
+pub spec fn is_all_accounted_for(now: [Smell], before: [Smell], thrust: Pose?) -> Bool {
+  any gone in 0..=before.size { accounts_for(now, before, gone, thrust) }
+}
+
+pub spec fn are_uneaten(now: [Smell], before: [Smell]) -> Bool {
+  now.size == before.size and every i, smell in before {
+    now[i].lure == smell.lure and now[i].bites_left == smell.bites_left
+  }
 }
 
 // If the rest of a tick bites nothing, then whatever accounts for the feeding accounts for it all.

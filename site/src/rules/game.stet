@@ -2,10 +2,10 @@
 import ./belly { Belly }
 import ./event { Event, tells_of_win }
 import ./floor { Floor, Gap }
-import ./food { accounts_for, are_unbitten, are_well_kept, feeding_adds_up }
+import ./food { accounts_for, are_unbitten, are_uneaten, are_well_kept, is_all_accounted_for }
 import ./key { Pose, Teeth, Tooth }
 import ./lock { Lock, Refusal }
-import ./pilfering { has_had_turn, is_out_of_reach }
+import ./pilfering { have_had_turns }
 import ./plan { Anvil, Lure, Plan }
 import ./rat { Rat }
 import ./scent { Scent }
@@ -17,8 +17,13 @@ import ./urge { Poke, Urge, flinch_ticks }
 import ./vector { Vector }
 import ./winch { Winch }
 
+// A part has one subject, with its step of a tick. Each step claims its own rule and what it leaves
+// alone, and a new one will need the same.
 part game/smelling, game/jamming, game/poking, game/jars, game/touching
-part game/gates, game/docking, game/feeding
+part game/gates, game/docking, game/drains, game/feeding
+
+// The heart has to be this close to eat something, or to fall down it.
+const bite_range = 30.0
 
 pub type Fate = swallowed | unlocked(lock: Lock) | drained(drain: Vector)
 
@@ -92,61 +97,42 @@ pub fn Game.pose(self) -> Pose { @belly.key.pose }
 pub fn Game.heart(self) -> Vector { @belly.slime.heart }
 pub fn Game.seconds(self) -> F64 { F64(@ticks) / F64(ticks_per_second) }
 
-// Moves the game on by a tick, and returns what happened. Each step claims its own rule, and the
-// claims here say that no tick skips a step, whatever the player and the slime are doing.
+spec fn Game.is_over(self, smell: Smell) -> Bool { @heart().distance_to(smell.place) < bite_range }
+
+// No tick skips a step, whatever the player and the slime are doing. Each of these rules is spelled
+// out beside the step that keeps it.
+spec fn Game.is_a_tick_after(self, before: Game, helm: Helm) -> Bool {
+  @ticks == before.ticks + 1
+    and @has_noted_poke(helm.stroke == :forward, aged(before.last_poke))
+    and @has_touched_things(before.gem)
+    and @has_wound_gate(before.winch, before.floor)
+    and have_had_turns(@rats, before.rats, @smells, @belly)
+    and @has_tried_locks()
+    and @has_met_drains(before.smells)
+    and is_all_accounted_for(@smells, before.smells, @paddled(helm))
+}
+
+// Moves the game on by a tick, and returns what happened.
 pub fn Game.advance(edit self, helm: Helm) -> List<Event> {
   spec was_on = old @fate is :swallowed
-  claim if was_on { @ticks == old @ticks + 1 }
-  claim if was_on {
-    @has_noted_poke(helm.stroke == :forward, aged(old @last_poke))
-  }
-
-  // The key snaps only when it's asked to. Then nothing turns it again in that tick, which leaves
-  // it square unless the belly refused to move at all.
-  claim Swimmer.snap_to.calls.size == if was_on and helm.squares_up { 1 } else { 0 }
-  claim if was_on and helm.squares_up {
-    @belly.is_squared_from(old @pose(), @locks) or Belly.advance returned false
-  }
-
-  claim if was_on { @has_touched_things(old @gem) }
-  claim if was_on { @has_wound_gate(old @winch, old @floor) }
-
-  // A right key that's lined up in a keyhole is let in on that very tick, even if it's coasting.
-  claim if was_on {
-    (@fate is :unlocked(_)) == @locks.any(lock => lock.answer(@pose(), @teeth) == :opens)
-  }
-
-  // The page saves a win when it hears of it, so it hears of each one, and of no other.
+  claim if was_on { @is_a_tick_after(old self, helm) }
   claim tells_of_win(result) == (was_on and @fate is :unlocked(_))
 
-  // Any other tick that leaves the heart over a drain is the last, even in the middle of a flinch.
-  claim if was_on and @fate is not :unlocked(_) {
-    (@fate is :drained(_)) == @is_over_drain(old @smells)
-  }
-
   // A flinching slime eats nothing.
-  claim if @is_flinching() {
-    @smells.size == old @smells.size and every i, smell in old @smells {
-      @smells[i].lure == smell.lure and @smells[i].bites_left == smell.bites_left
-    }
-  }
+  claim if @is_flinching() { are_uneaten(@smells, old @smells) }
 
-  // No food is copied or lost. A piece goes only with its last bite, and the rest keep their order.
-  claim if was_on {
-    any gone in 0..=old @smells.size { accounts_for(@smells, old @smells, gone, @paddled(helm)) }
-  }
-
-  claim if was_on {
-    (every smell in @smells { is_out_of_reach(smell, @belly) })
-      and @rats.size == old @rats.size
-      and every i, rat in old @rats { has_had_turn(@rats[i], rat, @belly) }
+  // The key snaps only when it's asked to, and ends the tick square unless the move was refused.
+  spec should_snap = was_on and helm.squares_up
+  claim Swimmer.snap_to.calls.size == if should_snap { 1 } else { 0 }
+  claim if should_snap {
+    @belly.is_squared_from(old @pose(), @locks) or Belly.advance returned false
   }
 
   var events = List<Event>()
   if @fate is not :swallowed { return events }
 
   @ticks += 1
-  if edit @last_poke is some(poke) and poke.ticks_ago < flinch_ticks { poke.ticks_ago += 1 }
+  @age_poke()
 
   // If the belly refuses a tick, the slime and the key just stay where they were.
   has_moved = @belly.advance(@floor, @gaps, @locks, @wanted_velocity(), helm, @seconds())
@@ -157,19 +143,16 @@ pub fn Game.advance(edit self, helm: Helm) -> List<Event> {
     @crack_jars(edit events)
   }
 
-  // Nothing is bitten before the slime feeds. Saying so after each step keeps the proof quick.
-  spec thrust = @paddled(helm)
-  prove are_unbitten(@smells, old @smells, thrust)
   @touch_things(edit events)
   @wind_gate(edit events)
-  prove are_unbitten(@smells, old @smells, thrust)
   pilfering.move_rats(edit @rats, edit @smells, @floor, @belly, edit events)
-  prove are_unbitten(@smells, old @smells, thrust)
   @try_locks(edit events)
-  prove @is_over_drain(@smells) == @is_over_drain(old @smells)
+  if @fate is :swallowed { @fall_down_drain(edit events) }
   spec unfed = @smells
   if @fate is :swallowed { @feed(edit events) }
-  proof feeding_adds_up(@smells, unfed, old @smells, thrust)
-  prove identical(thrust, @paddled(helm))
+
+  // No step but feeding bites anything, and none moves a drain.
+  proof food.feeding_adds_up(@smells, unfed, old @smells, @paddled(helm))
+  prove @is_over_drain(unfed) == @is_over_drain(old @smells)
   events
 }

@@ -21,17 +21,23 @@ pub spec fn are_only_moved(now: [Smell], before: [Smell], belly: Belly) -> Bool 
 }
 
 // No rat that the key is touching still has its food.
-pub spec fn is_out_of_reach(smell: Smell, belly: Belly) -> Bool {
+spec fn is_out_of_reach(smell: Smell, belly: Belly) -> Bool {
   smell.keeping is not :carried(_) or not belly.key.pose.touches(smell.place, rat_radius)
 }
 
 // A dazed rat stands still and counts down, however it's touched. Only the key's touch dazes one.
-pub spec fn has_had_turn(now: Rat, before: Rat, belly: Belly) -> Bool {
+spec fn has_had_turn(now: Rat, before: Rat, belly: Belly) -> Bool {
   if before.is_dazed() {
     identical(now.place, before.place) and now.dazed_ticks == before.dazed_ticks - 1
   } else if now.is_dazed() {
     now.dazed_ticks == daze_ticks and belly.key.pose.touches(now.place, rat_radius)
   }
+}
+
+pub spec fn have_had_turns(now: [Rat], before: [Rat], smells: [Smell], belly: Belly) -> Bool {
+  (every smell in smells { is_out_of_reach(smell, belly) })
+    and now.size == before.size
+    and every i, rat in before { has_had_turn(now[i], rat, belly) }
 }
 
 // Moves the rats on by a tick. They go in turn, so of two that reach a piece together, the first
@@ -46,9 +52,7 @@ pub fn move_rats(
   proved require are_fresh(smells, floor) and are_well_kept(smells, rats)
   claim are_fresh(smells, floor) and are_well_kept(smells, rats)
   claim are_only_moved(smells, old smells, belly)
-  claim every smell in smells { is_out_of_reach(smell, belly) }
-  claim rats.size == old rats.size
-    and every i, rat in old rats { has_had_turn(rats[i], rat, belly) }
+  claim have_had_turns(rats, old rats, smells, belly)
   claim tells_of_win(events) == old tells_of_win(events)
 
   for number in 0..rats.size {

@@ -6,12 +6,15 @@ pub const rattle_ticks = 60
 
 pub data Rebuff { lock: Lock, reason: Refusal, tick: Int }
 
+// A right key that's lined up in a keyhole is let in on that very tick, even if it's coasting.
+spec fn Game.has_tried_locks(self) -> Bool {
+  (@fate is :unlocked(_)) == @locks.any(lock => lock.answer(@pose(), @teeth) == :opens)
+}
+
 fn Game.try_locks(edit self, edit events: List<Event>) {
   require @fate is :swallowed
 
-  // The right key is never turned away.
-  claim (@fate is :unlocked(_))
-    == old @locks.any(lock => lock.answer(@belly.key.pose, @teeth) == :opens)
+  claim @has_tried_locks()
   claim identical(self, Game { ..old self, fate: @fate, last_rebuff: @last_rebuff })
   claim @fate is not :drained(_)
   claim tells_of_win(events) == (old tells_of_win(events) or @fate is :unlocked(_))

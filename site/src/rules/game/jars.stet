@@ -15,6 +15,7 @@ fn Game.crack_jars(edit self, edit events: List<Event>) {
 
   claim @smells.size == old @smells.size
     and every i, smell in old @smells { identical(@smells[i], cracked_by(@pose(), smell)) }
+  claim are_unbitten(@smells, old @smells, @pose())
   claim identical(self, Game { ..old self, smells: @smells })
   claim tells_of_win(events) == old tells_of_win(events)
 

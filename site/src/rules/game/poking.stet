@@ -15,6 +15,10 @@ spec fn aged(last: Poke?) -> Poke? {
   if poke.ticks_ago < flinch_ticks { Poke { ..poke, ticks_ago: poke.ticks_ago + 1 } } else { poke }
 }
 
+fn Game.age_poke(edit self) {
+  if edit @last_poke is some(poke) and poke.ticks_ago < flinch_ticks { poke.ticks_ago += 1 }
+}
+
 // Paddling the tip into the skin is a poke, unless the skin is numb from the last one or is by a
 // keyhole. It turns the slime away from that spot, however the key is facing.
 spec fn Game.has_noted_poke(self, is_paddling: Bool, last: Poke?) -> Bool {
