@@ -3,7 +3,8 @@ import browser
 import ./art/camera { Camera }
 import ./art/framing
 import ./art/ink { Pen }
-import ./art/markers { Patch }
+import ./art/markers
+import ./art/rect { Rect }
 import ./art/stonework
 import ./input/controls { Steering }
 import ./input/keyboard
@@ -70,25 +71,25 @@ fn animate(canvas: HTMLCanvasElement) {
   }
 }
 
-fn draw_markers(pen: Pen, camera: Camera, screen: Vector, pads: [Patch]) {
+fn draw_markers(pen: Pen, camera: Camera, screen: Vector, pads: [Rect]) {
   pen.reset_transform()
   pen.scale(pixel_density(), pixel_density())
   for marker in markers.arrange(session.game, camera, screen, pads) { markers.draw(pen, marker) }
 }
 
 // On a phone that's held sideways, the pads float over the picture.
-fn pads_over(canvas: HTMLCanvasElement) -> List<Patch> {
+fn pads_over(canvas: HTMLCanvasElement) -> List<Rect> {
   frame = canvas.get_bounding_client_rect()
-  var patches = List<Patch>()
+  var areas = List<Rect>()
   for pad in document.query_selector_all(".pads button") {
     // A pad's box shrinks a little while it's pressed, which mustn't move the picture.
     box = pad.get_bounding_client_rect()
     center = Vector { x: box.x + box.width / 2.0 - frame.x, y: box.y + box.height / 2.0 - frame.y }
     reach = Vector { x: F64(pad.offset_width), y: F64(pad.offset_height) } / 2.0
-    patches.push(Patch { center, reach })
+    areas.push(Rect { center, reach })
   }
 
-  patches
+  areas
 }
 
 // The camera shows the whole dungeon at first, and closes in as the slime nears a lock.
@@ -100,7 +101,7 @@ fn shot(screen: Vector) -> Camera {
   Camera.on(heart, world, screen, 1.0 + 0.3 * closeness)
 }
 
-fn keep_docking_in_view(edit camera: Camera, screen: Vector, pads: [Patch]) {
+fn keep_docking_in_view(edit camera: Camera, screen: Vector, pads: [Rect]) {
   if session.phase is :title | :ready { return }
   framing.frame_docking(edit camera, session.game.pose().center, session.game.locks, screen, pads)
 }

@@ -5,9 +5,28 @@ import ../rules/lock { Lock }
 import ../rules/vector { Vector }
 import ./brass
 import ./ink { Pen, at }
+import ./rect { Rect }
 
 // How far in the middle of the key is, once it has slid home.
 const seated_depth = 14.0
+
+// Depths go into the wall from its face, and widths go along it. The drawing and the extents below
+// both go by these.
+const frame_half_width = 78.0
+const case_half_width = 24.0
+const case_front = -2.0
+const case_back = 68.0
+
+// The keyhole's throat sticks this far out of its case.
+const throat_lip = 0.5
+
+// The sign's middle is this deep, and this far to the east or the south of the keyhole.
+const sign_depth = 27.0
+const sign_offset = 142.0
+const sign_half_width = 58.0
+
+// A lock that has refused the key shakes by up to this much to each side.
+pub const widest_shake = 3.0
 
 pub fn seated_pose(lock: Lock) -> Pose {
   Pose { center: lock.mouth + lock.inward * seated_depth, angle: lock.inward.angle() }
@@ -22,26 +41,44 @@ pub fn draw(pen: Pen, lock: Lock, opened: F64, shake: F64) {
     lock_case(pen, lock.teeth)
   })
 
-  beside = along_wall(lock) * 142.0
-  ink.placed(pen, lock.mouth + lock.inward * 27.0 + beside, 0.0, 1.0, () => sign(pen, lock.teeth))
+  beside = along_wall(lock) * sign_offset
+  ink.placed(
+    pen,
+    lock.mouth + lock.inward * sign_depth + beside,
+    0.0,
+    1.0,
+    () => sign(pen, lock.teeth),
+  )
 }
 
 fn along_wall(lock: Lock) -> Vector { at(lock.inward.y.abs(), lock.inward.x.abs()) }
 
-// The middle of a door and its sign together, and how far they go from there, across and down.
-pub fn extent(lock: Lock) -> (Vector, Vector) {
-  along = along_wall(lock)
-  (lock.mouth + lock.inward * 27.0 + along * 61.0, along * 139.0 + at(along.y, along.x) * 41.0)
+// A door and its sign together, from the frame's near edge to the sign's far one. In depth it's
+// centered on the sign and reaches the back of the case, which leaves some room in front too. The
+// sign is always drawn level, so this covers all of it only in a north or a south wall.
+pub fn extent(lock: Lock) -> Rect {
+  front = sign_depth - (case_back - sign_depth)
+  far_edge = sign_offset + sign_half_width
+  set_in_wall(lock, Rect.between(at(front, -frame_half_width), at(case_back, far_edge)))
 }
 
-// The same for just the keyhole's brass case, with room for it to rattle.
-pub fn keyhole_extent(lock: Lock) -> (Vector, Vector) {
+// Just the keyhole's brass case, with room for it to shake, and for its throat at either end.
+pub fn keyhole_extent(lock: Lock) -> Rect {
+  case = Rect.between(at(case_front, -case_half_width), at(case_back, case_half_width))
+  set_in_wall(lock, Rect { ..case, reach: case.reach + at(throat_lip, widest_shake) })
+}
+
+// Where a rectangle is in the world, given one whose x is a depth, and whose y goes along the wall.
+fn set_in_wall(lock: Lock, rect: Rect) -> Rect {
   along = along_wall(lock)
-  (lock.mouth + lock.inward * 33.0, along * 27.0 + at(along.y, along.x) * 35.5)
+  Rect {
+    center: lock.mouth + lock.inward * rect.center.x + along * rect.center.y,
+    reach: along * rect.reach.y + at(along.y, along.x) * rect.reach.x,
+  }
 }
 
 fn leaves(pen: Pen, opened: F64) {
-  ink.slab(pen, -1.5, -78.0, 53.0, 156.0, 3.0, "#1c1208")
+  ink.slab(pen, -1.5, -frame_half_width, 53.0, 2.0 * frame_half_width, 3.0, "#1c1208")
   ink.slab(pen, 0.0, -73.0, 48.0, 146.0, 0.0, "#fff3c4")
   plank = 73.0 / 4.0 * (1.0 - 0.88 * opened)
   for side in [-1.0, 1.0] {
@@ -58,11 +95,13 @@ fn leaves(pen: Pen, opened: F64) {
 }
 
 fn lock_case(pen: Pen, teeth: Teeth) {
-  ink.slab(pen, -2.0, -24.0, 70.0, 48.0, 7.0, "#33200a")
+  (depth, width) = (case_back - case_front, 2.0 * case_half_width)
+  ink.slab(pen, case_front, -case_half_width, depth, width, 7.0, "#33200a")
   ink.slab(pen, -1.0, -22.0, 67.0, 44.0, 6.0, "#b8862f")
   for y in [-16.5, 17.5] { ink.disc(pen, at(60.0, y), 2.0, "#6b4a14") }
 
-  throat = [at(-2.5, -17.0), at(10.0, -7.0), at(10.0, 7.0), at(-2.5, 17.0)]
+  lip = case_front - throat_lip
+  throat = [at(lip, -17.0), at(10.0, -7.0), at(10.0, 7.0), at(lip, 17.0)]
   ink.polygon(pen, throat, "#120a04")
   ink.slab(pen, 0.0, brass.shaft_y - 5.0, 62.0, 8.5, 4.0, "#120a04")
   for i, tooth in teeth {
@@ -73,7 +112,7 @@ fn lock_case(pen: Pen, teeth: Teeth) {
 }
 
 fn sign(pen: Pen, teeth: Teeth) {
-  ink.slab(pen, -58.0, -20.0, 116.0, 40.0, 8.0, "#8a6a2e")
+  ink.slab(pen, -sign_half_width, -20.0, 2.0 * sign_half_width, 40.0, 8.0, "#8a6a2e")
   ink.slab(pen, -56.0, -18.0, 112.0, 36.0, 6.5, "#191222")
   brass.draw_key(pen, teeth)
 }

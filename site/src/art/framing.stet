@@ -5,7 +5,7 @@ import ../rules/vector { Vector }
 import ./camera { Camera }
 import ./doors
 import ./ink { at }
-import ./markers { Patch }
+import ./rect { Rect }
 
 // The key is docking while its middle is this near a keyhole.
 const docking_range = 2.0 * half_length
@@ -16,18 +16,13 @@ const leeway = 3.0
 // This many of the screen's pixels are left round the key and the keyhole.
 const margin = 4.0
 
-data Area { low: Vector, high: Vector }
-
-fn Area.size(self) -> Vector { @high - @low }
-fn Area.inset(self, by: F64) -> Area { Area { low: @low + at(by, by), high: @high - at(by, by) } }
-
 // `key` is the key's middle. A camera that already shows what it should is left just as it is.
 pub fn frame_docking(
   edit camera: Camera,
   key: Vector,
   locks: [Lock],
   screen: Vector,
-  pads: [Patch],
+  pads: [Rect],
 ) {
   // The nearest keyhole has the last word.
   for lock in locks.sorted_by(lock => -lock.mouth.distance_to(key)) {
@@ -38,25 +33,19 @@ pub fn frame_docking(
 }
 
 // It has room for the key to lie any way, so that turning doesn't shake the picture.
-fn area_of(key: Vector, lock: Lock) -> Area {
-  (center, reach) = doors.keyhole_extent(lock)
-  (low, high) = (center - reach, center + reach)
-  Area {
-    low: at(min(low.x, key.x - half_length), min(low.y, key.y - half_length)),
-    high: at(max(high.x, key.x + half_length), max(high.y, key.y + half_length)),
-  }
+fn area_of(key: Vector, lock: Lock) -> Rect {
+  doors.keyhole_extent(lock).joined(Rect.square(key, half_length))
 }
 
 // The part of the screen to dock in, which is above the pads or between two of them. The choice
 // doesn't depend on where the key is, or the picture would jump from one to the other.
-fn window_for(lock: Lock, screen: Vector, pads: [Patch]) -> Area? {
-  picture = Patch { center: screen / 2.0, reach: screen / 2.0 }
+fn window_for(lock: Lock, screen: Vector, pads: [Rect]) -> Rect? {
+  picture = Rect.between(Vector {}, screen)
   row = pads.filter(pad => pad.overlaps(picture)).sorted_by(pad => pad.center.x)
-  top = row.map(pad => pad.center.y - pad.reach.y).min() else screen.y
-  var windows: List<Area> = [Area { low: Vector {}, high: at(screen.x, top) }]
+  top = row.map(pad => pad.low().y).min() else screen.y
+  var windows: List<Rect> = [Rect.between(Vector {}, at(screen.x, top))]
   for i in 1..row.size {
-    (left, right) = (row[i - 1].center.x + row[i - 1].reach.x, row[i].center.x - row[i].reach.x)
-    windows.push(Area { low: at(left, 0.0), high: at(right, screen.y) })
+    windows.push(Rect.between(at(row[i - 1].high().x, 0.0), at(row[i].low().x, screen.y)))
   }
 
   // The most that it has to hold is a key that's straight in front, or one that's off to the side.
@@ -71,13 +60,13 @@ fn window_for(lock: Lock, screen: Vector, pads: [Patch]) -> Area? {
 
 // Zooms out and shifts as little as it takes to show an area of the world in a window of the
 // screen. An area that has been inset by more than its size asks for less than any point would.
-fn fit(edit camera: Camera, area: Area, window: Area, screen: Vector) {
+fn fit(edit camera: Camera, area: Rect, window: Rect, screen: Vector) {
   (wanted, room) = (area.size(), window.size())
   if wanted.x * camera.scale > room.x { camera.scale = room.x / wanted.x }
   if wanted.y * camera.scale > room.y { camera.scale = room.y / wanted.y }
 
-  least = area.high - (window.high - screen / 2.0) / camera.scale
-  most = area.low - (window.low - screen / 2.0) / camera.scale
+  least = area.high() - (window.high() - screen / 2.0) / camera.scale
+  most = area.low() - (window.low() - screen / 2.0) / camera.scale
   camera.center.x = max(least.x, min(camera.center.x, most.x))
   camera.center.y = max(least.y, min(camera.center.y, most.y))
 }

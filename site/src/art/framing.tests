@@ -2,18 +2,18 @@ import random
 import ../rules/dungeons
 
 // The five pads as they float over a picture of this size: three at the left, and two at the right.
-fn pads_over(screen: Vector) -> List<Patch> {
+fn pads_over(screen: Vector) -> List<Rect> {
   width = min((screen.x - 64.0) / 5.0, 73.6)
   (first, step) = (12.8 + width / 2.0, width + 9.6)
   [first, first + step, first + 2.0 * step, screen.x - first - step, screen.x - first].map(x => {
-    Patch { center: at(x, screen.y - 48.0), reach: at(width / 2.0, 33.6) }
+    Rect { center: at(x, screen.y - 48.0), reach: at(width / 2.0, 33.6) }
   })
 }
 
-fn is_clear(pixel: Vector, screen: Vector, pads: [Patch]) -> Bool {
+fn is_clear(pixel: Vector, screen: Vector, pads: [Rect]) -> Bool {
   0.0 <= pixel.x <= screen.x
     and 0.0 <= pixel.y <= screen.y
-    and not pads.any(pad => pad.overlaps(Patch { center: pixel, reach: Vector {} }))
+    and not pads.any(pad => pad.overlaps(Rect { center: pixel, reach: Vector {} }))
 }
 
 // Points all over a keyhole's case, which is 70 by 48, and round a key that may lie any way.

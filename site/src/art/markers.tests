@@ -17,12 +17,12 @@ test "on a phone, the two doors that are out of view are marked at the right, wi
   game = three_doors(240)
   markers = following(game, at(390.0, 540.0))
   expect markers.map(it => it.subject) == [:door(game.locks[1].teeth), :door(game.locks[2].teeth)]
-  expect markers.all(it => it.patch.center.x == 337.0 and it.direction.x > 0.95)
+  expect markers.all(it => it.area.center.x == 337.0 and it.direction.x > 0.95)
 
   // The first would be level with its keyhole, but for the door that's in view there.
   keyhole = Camera.on(game.heart(), game.floor.size(), at(390.0, 540.0), 1.0)
     .to_screen(game.locks[0].mouth, at(390.0, 540.0))
-  expect markers[0].patch.center.y - markers[0].patch.reach.y > keyhole.y
+  expect markers[0].area.center.y - markers[0].area.reach.y > keyhole.y
   expect following(game, at(1280.0, 650.0)).is_empty()
 }
 
@@ -42,7 +42,7 @@ test "in any play on any screen, what's out of view is marked at the edge, and n
     screen = screens[dice.below(4)]
     var camera = Camera.on(game.heart(), game.floor.size(), screen, 1.0 + 0.3 * dice.float())
     camera.center += Vector.toward(dice.float() * 6.3) * (dice.float() * 150.0)
-    pad = Patch { center: at(90.0, screen.y - 45.0), reach: at(80.0, 34.0) }
+    pad = Rect { center: at(90.0, screen.y - 45.0), reach: at(80.0, 34.0) }
     markers = arrange(game, camera, screen, [pad])
 
     var places = game.locks.map(lock => (Subject.door(lock.teeth), lock.mouth))
@@ -56,12 +56,12 @@ test "in any play on any screen, what's out of view is marked at the edge, and n
       places.filter(((_, it)) => not (first.x <= it.x <= last.x and first.y <= it.y <= last.y))
     expect markers.map(it => it.subject) == unseen.map(it => it.0)
     for i, marker in markers {
-      Patch { center, reach } = marker.patch
+      Rect { center, reach } = marker.area
       (before, after) = (center - reach, screen - center - reach)
       expect ([before.x, before.y, after.x, after.y].min() else 1.0).abs() < 0.001
       expect marker.direction.dot((unseen[i].1 - camera.to_world(center, screen)).unit()) > 0.999
-      expect markers.count(it => it.patch.overlaps(marker.patch)) == 1
-        and not pad.overlaps(marker.patch)
+      expect markers.count(it => it.area.overlaps(marker.area)) == 1
+        and not pad.overlaps(marker.area)
       for bead in game.pose().beads() {
         offset = camera.to_screen(bead, screen) - center
         expect max(offset.x.abs() - reach.x, offset.y.abs() - reach.y) > 12.9 * camera.scale

@@ -185,7 +185,7 @@ fn Scene.draw_door(self, pen: Pen, game: Game, lock: Lock) {
   var shake = 0.0
   if game.fate is :swallowed and game.rebuff() is some(rebuff) and rebuff.lock == lock {
     age = F64(game.ticks - rebuff.tick)
-    shake = 3.0 * age.sin() * max(0.0, 1.0 - 2.0 * age / F64(rattle_ticks))
+    shake = doors.widest_shake * age.sin() * max(0.0, 1.0 - 2.0 * age / F64(rattle_ticks))
   }
 
   doors.draw(pen, lock, opened, shake)

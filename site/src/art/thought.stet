@@ -7,7 +7,7 @@ import ../rules/vector { Vector }
 import ./doors
 import ./ink { Pen, at }
 import ./lures
-import ./markers { Patch }
+import ./rect { Rect }
 
 // Where the cloud likes to be, from the heart.
 const perch = at(-84.0, -116.0)
@@ -61,11 +61,7 @@ fn puffs_between(cloud: Vector, face: Vector) -> List<Puff> {
 
 // Whether it's over any of a door, its keyhole or its sign.
 fn Puff.covers(self, lock: Lock) -> Bool {
-  (center, reach) = doors.extent(lock)
-  Patch { center, reach }.overlaps(Patch {
-    center: @center,
-    reach: at(1.0, 1.0) * (@size + outline),
-  })
+  doors.extent(lock).overlaps(Rect.square(@center, @size + outline))
 }
 
 pub fn Thought.draw(self, pen: Pen, lure: Lure) {
