@@ -16,6 +16,9 @@ import ./sound
 // How long the last animation has to itself, before the result is shown.
 const finale_seconds = 2.0
 
+// A hidden tab gets no frames, so a long gap counts as a short one.
+const longest_frame_ms = 100.0
+
 pub type Phase = title | ready | playing | paused | over
 
 // Which dungeon this is, counting from 0.
@@ -91,6 +94,14 @@ pub fn square_up() {
 
   if @phase == :playing { @is_snap_due = true }
   wake()
+}
+
+// Waits for the frame after the one that came at `last_ms`, and returns the seconds between them.
+pub fn next_frame(edit last_ms: F64) -> F64 {
+  now = await Window.next_frame()
+  seconds = min(now - last_ms, longest_frame_ms) / 1000.0
+  last_ms = now
+  seconds
 }
 
 pub fn pass_time(seconds: F64, steering: Steering) {

@@ -1,6 +1,5 @@
 // Steps that the page's tests share.
 import test_tabs { BoundingBox, BrowserTab, css, open_blank_tab, wait }
-import ./art/camera { Camera }
 import ./rules/game { Game }
 import ./rules/swimming { Helm }
 import ./rules/vector { Vector }
@@ -32,11 +31,17 @@ pub fn enter(name: Str) -> BrowserTab {
   tab
 }
 
-// The color at a place in a dungeon, while the camera shows the whole of it.
-pub fn color_in(tab: BrowserTab, game: Game, place: Vector) -> (Int, Int, Int) {
+// Where a place in a dungeon is on the canvas, while that shows the whole of it and 40 pixels of
+// rock all round. It's worked out apart from the camera, which it checks.
+fn pixel_of(tab: BrowserTab, game: Game, place: Vector) -> Vector {
   box = tab.bounding_box(canvas)
-  screen = Vector { x: box.width, y: box.height }
-  pixel = Camera.whole(game.floor.size(), screen).to_screen(place, screen)
+  (screen, world) = (Vector { x: box.width, y: box.height }, game.floor.size())
+  scale = min(screen.x / (world.x + 80.0), screen.y / (world.y + 80.0))
+  screen / 2.0 + (place - world / 2.0) * scale
+}
+
+pub fn color_in(tab: BrowserTab, game: Game, place: Vector) -> (Int, Int, Int) {
+  pixel = pixel_of(tab, game, place)
   color = tab.color_at(canvas, pixel.x, pixel.y)
   (color.r, color.g, color.b)
 }

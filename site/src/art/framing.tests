@@ -1,6 +1,21 @@
 import random
 import ../rules/dungeons
 
+const world = Vector { x: 1200.0, y: 560.0 }
+
+test "a large screen shows the whole world, wherever the slime is" {
+  screen = Vector { x: 1280.0, y: 800.0 }
+  camera = following(Vector { x: 100.0, y: 100.0 }, world, screen, 1.0)
+  expect camera.to_screen(Vector {}, screen) == Vector { x: 40.0, y: 120.0 }
+}
+
+test "a phone follows the slime, and stops at the edge of the world" {
+  screen = Vector { x: 340.0, y: 700.0 }
+  expect following(Vector { x: 700.0, y: 100.0 }, world, screen, 1.0).center
+    == Vector { x: 700.0, y: 280.0 }
+  expect following(Vector {}, world, screen, 1.0).center.x.is_near(210.0, 0.001)
+}
+
 // The five pads as they float over a picture of this size: three at the left, and two at the right.
 fn pads_over(screen: Vector) -> List<Rect> {
   width = min((screen.x - 64.0) / 5.0, 73.6)

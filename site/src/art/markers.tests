@@ -1,6 +1,7 @@
 import random
 import ../rules/dungeons
 import ../rules/swimming { Helm, Stroke, Turn }
+import ./framing
 
 fn three_doors(ticks: Int, helm: Helm = Helm {}) -> Game {
   var game = Game(dungeons.all[3])
@@ -9,28 +10,28 @@ fn three_doors(ticks: Int, helm: Helm = Helm {}) -> Game {
   game
 }
 
-fn following(game: Game, screen: Vector) -> List<Marker> {
-  arrange(game, Camera.on(game.heart(), game.floor.size(), screen, 1.0), screen, [])
+fn markers_on(game: Game, screen: Vector) -> List<Marker> {
+  arrange(game, framing.following(game.heart(), game.floor.size(), screen, 1.0), screen, [])
 }
 
 test "on a phone, the two doors that are out of view are marked at the right, with their teeth" {
   game = three_doors(240)
-  markers = following(game, at(390.0, 540.0))
+  markers = markers_on(game, at(390.0, 540.0))
   expect markers.map(it => it.subject) == [:door(game.locks[1].teeth), :door(game.locks[2].teeth)]
   expect markers.all(it => it.area.center.x == 337.0 and it.direction.x > 0.95)
 
   // The first would be level with its keyhole, but for the door that's in view there.
-  keyhole = Camera.on(game.heart(), game.floor.size(), at(390.0, 540.0), 1.0)
+  keyhole = framing.following(game.heart(), game.floor.size(), at(390.0, 540.0), 1.0)
     .to_screen(game.locks[0].mouth, at(390.0, 540.0))
   expect markers[0].area.center.y - markers[0].area.reach.y > keyhole.y
-  expect following(game, at(1280.0, 650.0)).is_empty()
+  expect markers_on(game, at(1280.0, 650.0)).is_empty()
 }
 
 test "the strongest smell is marked even during a flinch, and nothing is once the attempt is over" {
   game = three_doors(72, helm: Helm { stroke: :forward })
   expect game.urge() is :flee(_)
-  expect following(game, at(280.0, 400.0)).last()?.subject == :smell(:cheese)
-  expect following(three_doors(3600), at(280.0, 400.0)).is_empty()
+  expect markers_on(game, at(280.0, 400.0)).last()?.subject == :smell(:cheese)
+  expect markers_on(three_doors(3600), at(280.0, 400.0)).is_empty()
 }
 
 // The camera lags behind a slime, so here it's anywhere within 150 pixels of where it should be.
@@ -40,7 +41,8 @@ test "in any play on any screen, what's out of view is marked at the edge, and n
   screens = [at(320.0, 290.0), at(568.0, 220.0), at(390.0, 540.0), at(844.0, 320.0)]
   while game.fate is :swallowed and game.seconds() < 60.0 {
     screen = screens[dice.below(4)]
-    var camera = Camera.on(game.heart(), game.floor.size(), screen, 1.0 + 0.3 * dice.float())
+    var camera =
+      framing.following(game.heart(), game.floor.size(), screen, 1.0 + 0.3 * dice.float())
     camera.center += Vector.toward(dice.float() * 6.3) * (dice.float() * 150.0)
     pad = Rect { center: at(90.0, screen.y - 45.0), reach: at(80.0, 34.0) }
     markers = arrange(game, camera, screen, [pad])
