@@ -1,8 +1,9 @@
 // A slime with a key inside it, and how each of them moves the other.
 import ./floor { Cell, Floor, Gap, around }
-import ./key { Pose, half_length }
+import ./key { Pose }
 import ./lock { Lock }
 import ./slime { Slime }
+import ./snap { is_squared_from }
 import ./swimming { Helm, Swimmer }
 import ./vector { Vector }
 
@@ -39,7 +40,7 @@ pub fn Belly.advance(
   helm: Helm,
   seconds: F64,
 ) -> Bool {
-  claim if result and helm.squares_up { @is_squared_from(old @key.pose, locks) }
+  claim if result and helm.squares_up { is_squared_from(@key, old @key.pose, locks) }
   claim if not result { identical(self, old self) }
 
   var slime = @slime, key = @key
@@ -58,26 +59,10 @@ pub fn Belly.advance(
   key.yield_to_walls(floor)
   slime.skin.stretch_over(key.pose)
   if helm.squares_up {
-    // It goes by how the key lay at the press, so this tick's drift can't cost it the keyhole.
-    pressed = @key.pose
-    tip = if locks.any(lock => lock.catches_tip(pressed)) { pressed.tip() } else { none }
-    angle = pressed.nearest_square()
-    key.snap_to(angle, tip, edit slime.skin, floor)
-    prove if tip is not none {
-      identical(key.pose.center, pressed.tip() - Vector.toward(angle) * half_length)
-    }
+    snap.square_up(edit key, @key.pose, locks, edit slime.skin, floor)
   }
 
   @accept(slime, key)
-}
-
-// A snap into a keyhole doesn't swing the tip off it: the key lies straight back from that spot.
-pub spec fn Belly.is_squared_from(self, pose: Pose, locks: [Lock]) -> Bool {
-  way = Vector.toward(pose.nearest_square())
-  is_docking = any lock in locks { lock.is_at_mouth(pose.tip()) and way.dot(lock.inward) > 0.5 }
-  identical(@key.pose.angle, pose.nearest_square())
-    and @key.spin == 0.0
-    and (not is_docking or identical(@key.pose.center, pose.tip() - way * half_length))
 }
 
 // Makes the skin bulge and the key bounce back, as after a poke.

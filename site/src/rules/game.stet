@@ -11,7 +11,8 @@ import ./rat { Rat }
 import ./scent { Scent }
 import ./slime { Slime, crawl_speed, flinch_speed }
 import ./smell { Smell, are_fresh }
-import ./swimming { Helm, Swimmer }
+import ./snap
+import ./swimming { Helm }
 import ./ticks { ticks_per_second }
 import ./urge { Poke, Urge, flinch_ticks }
 import ./vector { Vector }
@@ -123,9 +124,9 @@ pub fn Game.advance(edit self, helm: Helm) -> List<Event> {
 
   // The key snaps only when it's asked to, and ends the tick square unless the move was refused.
   spec should_snap = was_on and helm.squares_up
-  claim Swimmer.snap_to.calls.size == if should_snap { 1 } else { 0 }
+  claim snap.square_up.calls.size == if should_snap { 1 } else { 0 }
   claim if should_snap {
-    @belly.is_squared_from(old @pose(), @locks) or Belly.advance returned false
+    snap.is_squared_from(@belly.key, old @pose(), @locks) or Belly.advance returned false
   }
 
   var events = List<Event>()

@@ -29,7 +29,9 @@ pub fn Lock.is_lined_up(self, pose: Pose) -> Bool {
   @depth_of(pose.tip()) - @depth_of(pose.bow()) >= least_lead
 }
 
-// Whether the key's tip is at the keyhole, and squaring up would face it into the lock.
+// Whether the key's tip is at the keyhole, and squaring up would face it into the lock. Both ways
+// are points of the compass, so their dot product is 1, 0 or -1, give or take rounding. A half is
+// midway between facing in and facing along the wall.
 pub fn Lock.catches_tip(self, pose: Pose) -> Bool {
   @is_at_mouth(pose.tip()) and Vector.toward(pose.nearest_square()).dot(@inward) > 0.5
 }

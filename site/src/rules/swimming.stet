@@ -1,6 +1,6 @@
 // How the key moves through the jelly, and what stops it.
 import ./floor { Floor }
-import ./key { Pose, half_length, half_spine }
+import ./key { Pose, half_spine }
 import ./skin { Skin, sleeve }
 import ./slime { Slime }
 import ./vector { Vector }
@@ -14,9 +14,6 @@ const turn_speed = 0.056
 // keeps the angle that the player gave it.
 const steady = 9000.0
 const nimble = 700.0
-
-// In each step of a snap, the key turns no more than a player can turn it in a tick.
-const snap_steps = 16
 
 pub table Turn | sign: F64 {
   left         | -1.0
@@ -75,48 +72,26 @@ pub fn Swimmer.yield_to_skin(edit self, skin: Skin) {
   }
 }
 
-// The key leaves room for the skin between itself and a wall. It turns only if shifting it
-// wasn't enough.
+// The bead that has furthest to go to leave room for the skin between itself and a wall, and the
+// push that would get it there. It's none if they all leave room.
+fn Swimmer.deepest_bead(self, floor: Floor) -> (Vector, Vector)? {
+  contacts = @pose.beads().map(bead => (bead, floor.eject(bead, sleeve) - bead))
+  (bead, push) = try contacts.max_by(contact => contact.1.length())
+  if push.length() < 0.01 { none } else { (bead, push) }
+}
+
+// A swimming key gives way to a wall mostly by shifting, and turns if that wasn't enough.
 pub fn Swimmer.yield_to_walls(edit self, floor: Floor) {
   for inertia in [steady, nimble, nimble, nimble, nimble] {
-    contacts = @pose.beads().map(bead => (bead, floor.eject(bead, sleeve) - bead))
-    (bead, push) = contacts.max_by(contact => contact.1.length()) else return
-    if push.length() < 0.01 { return }
+    (bead, push) = @deepest_bead(floor) else return
     @shove(bead, push, inertia)
   }
 }
 
-// Turns the key to an angle all at once, and stops its spin. It turns about its middle, unless it's
-// given a place to keep its tip. It gets there by small steps, pushing the skin ahead of it, since
-// in one leap an end could jump the skin or land deep in a wall.
-pub fn Swimmer.snap_to(edit self, angle: F64, tip: Vector?, edit skin: Skin, floor: Floor) {
-  claim identical(@pose.angle, angle) and @spin == 0.0 and identical(@velocity, old @velocity)
-  claim if tip is some(place) {
-    identical(@pose.center, place - @pose.facing() * half_length)
-  }
-
-  turn = @pose.facing().angle_to(Vector.toward(angle))
-  for steps_left in reverse 0..snap_steps {
-    @pose.angle = angle - turn * F64(steps_left) / F64(snap_steps)
-    if tip is some(place) { @put_tip_at(place) } else { @slide_off_walls(floor) }
-    skin.stretch_over(@pose)
-  }
-
-  // It ends on the very angle, whatever the steps' arithmetic gave.
-  @pose.angle = angle
-  if tip is some(place) { @put_tip_at(place) }
-  @spin = 0.0
-}
-
-fn Swimmer.put_tip_at(edit self, place: Vector) {
-  @pose.center = place - @pose.facing() * half_length
-}
-
-fn Swimmer.slide_off_walls(edit self, floor: Floor) {
+// A snapping key has been given its angle, so it may only shift. It gets more tries for that.
+pub fn Swimmer.slide_off_walls(edit self, floor: Floor) {
   for _ in 0..8 {
-    push = @pose.beads().map(bead => floor.eject(bead, sleeve) - bead).max_by(it => it.length())
-      else return
-    if push.length() < 0.01 { return }
+    (_, push) = @deepest_bead(floor) else return
     @pose.center += push
   }
 }
