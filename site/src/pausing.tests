@@ -2,6 +2,7 @@
 import test_tabs { BoundingBox, BrowserTab, css, wait }
 import ./rules/dungeons
 import ./rules/game { Game }
+import ./rules/helpers { run }
 import ./rules/swimming { Helm }
 import ./rules/vector { Vector }
 import ./visitor {
@@ -27,7 +28,7 @@ test "tapping the pads or the dungeon round the card leaves the pause, and the k
   var model = Game(dungeons.all[0])
   tab.finger_down("Turn right", 20.0, 20.0)
   wait(200ms)
-  for _ in 0..12 { _ = model.advance(Helm { turn: :right }) }
+  _ = run(edit model, Helm { turn: :right }, 12)
 
   tab.finger_up()
   tab.finger_down("Paddle", 20.0, 20.0)
@@ -44,7 +45,7 @@ test "tapping the pads or the dungeon round the card leaves the pause, and the k
   tab.tap("Carry on")
   expect tab.count(css(".pads .held")) == 0
   wait(200ms)
-  for _ in 0..12 { _ = model.advance(Helm {}) }
+  _ = run(edit model, Helm {}, 12)
 
   // At this size the camera shows the whole dungeon, once it has settled.
   tab.press("p")

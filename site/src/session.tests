@@ -1,5 +1,6 @@
 import random
 import test_tabs { BrowserTab, css, wait }
+import ./rules/helpers { run }
 import ./visitor { clock, first_dungeon, is_key_drawn_as_in, phone, picture }
 
 with test_tabs
@@ -133,13 +134,13 @@ test "whatever came before, nothing moves in a pause, and then exactly the keys 
 
   tab.press(["p", "escape", "enter"][dice.below(3)])
   wait(300ms)
-  for _ in 0..18 { _ = model.advance(hands.helm()) }
+  _ = run(edit model, hands.helm(), 18)
 
   // A key that's backing up has bubbles over its teeth, so it drifts until they've gone.
   for key in hands.down { tab.key_up(key.name) }
 
   wait(800ms)
-  for _ in 0..48 { _ = model.advance(Helm {}) }
+  _ = run(edit model, Helm {}, 48)
 
   expect clock(tab) == "1.1 s" and is_key_drawn_as_in(tab, model)
 }

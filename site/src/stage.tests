@@ -1,6 +1,7 @@
 import test_tabs { BrowserTab, becomes_true, css, role, wait }
 import ./rules/dungeons
 import ./rules/game { Game }
+import ./rules/helpers { run }
 import ./rules/swimming { Helm }
 import ./rules/vector { Vector }
 import ./visitor {
@@ -25,7 +26,7 @@ test "the key is drawn where the rules have it, with its own teeth" {
   hold(tab, "right", 500ms)
 
   var game = Game(dungeons.all[0])
-  for _ in 0..30 { _ = game.advance(Helm { turn: :right }) }
+  _ = run(edit game, Helm { turn: :right }, 30)
 
   expect is_key_drawn_as_in(tab, game)
 }
@@ -36,7 +37,7 @@ test "opposite controls cancel out, so the key only drifts" {
 
   wait(500ms)
   var game = Game(dungeons.all[0])
-  for _ in 0..30 { _ = game.advance(Helm {}) }
+  _ = run(edit game, Helm {}, 30)
 
   expect is_key_drawn_as_in(tab, game)
 }
@@ -157,21 +158,13 @@ test "four seconds into Three Doors, a phone marks two doors with their teeth, a
   expect marked_teeth(tab) == expected
 }
 
-fn after(dungeon: Int, steps: [(Helm, Int)]) -> Game {
-  var game = Game(dungeons.all[dungeon])
-  for (helm, ticks) in steps {
-    for _ in 0..ticks { _ = game.advance(helm) }
-  }
-
-  game
-}
-
 test "jammed in The Winch, the thought is a white cloud that's wider than a drain, with a trail" {
   set_time_limit(120s)
   tab = enter("The Winch")
   hold(tab, "right", 500ms)
   wait(9s)
-  game = after(4, [(Helm { turn: :right }, 30), (Helm {}, 540)])
+  var game = Game(dungeons.all[4])
+  _ = run(edit game, Helm { turn: :right }, 30) + run(edit game, Helm {}, 540)
   expect game.jam is not none and game.craving()?.lure == :drain
 
   cloud = game.heart() + Vector { x: -84.0, y: -116.0 }
@@ -235,7 +228,8 @@ test "the wisps lead to a rat that has run off with the cheese, and no further" 
   tab = enter("Stop, Thief!")
   tab.click("Wake the slime")
   wait(9s)
-  game = after(9, [(Helm {}, 540)])
+  var game = Game(dungeons.all[9])
+  _ = run(edit game, Helm {}, 540)
 
   // It's running east. These patches are clear of its tail and its cheese.
   for (offset, has_wisps) in [(-70.0, true), (70.0, false)] {

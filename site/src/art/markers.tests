@@ -1,21 +1,16 @@
 import random
 import ../rules/dungeons
-import ../rules/swimming { Helm, Stroke, Turn }
+import ../rules/helpers { any_helm, run }
+import ../rules/swimming { Helm }
 import ./framing
-
-fn three_doors(ticks: Int, helm: Helm = Helm {}) -> Game {
-  var game = Game(dungeons.all[3])
-  for _ in 0..ticks { _ = game.advance(helm) }
-
-  game
-}
 
 fn markers_on(game: Game, screen: Vector) -> List<Marker> {
   arrange(game, framing.following(game.heart(), game.floor.size(), screen, 1.0), screen, [])
 }
 
 test "on a phone, the two doors that are out of view are marked at the right, with their teeth" {
-  game = three_doors(240)
+  var game = Game(dungeons.all[3])
+  _ = run(edit game, Helm {}, 240)
   markers = markers_on(game, at(390.0, 540.0))
   expect markers.map(it => it.subject) == [:door(game.locks[1].teeth), :door(game.locks[2].teeth)]
   expect markers.all(it => it.area.center.x == 337.0 and it.direction.x > 0.95)
@@ -28,10 +23,12 @@ test "on a phone, the two doors that are out of view are marked at the right, wi
 }
 
 test "the strongest smell is marked even during a flinch, and nothing is once the attempt is over" {
-  game = three_doors(72, helm: Helm { stroke: :forward })
+  var game = Game(dungeons.all[3]), lost = Game(dungeons.all[3])
+  _ = run(edit game, Helm { stroke: :forward }, 72)
   expect game.urge() is :flee(_)
   expect markers_on(game, at(280.0, 400.0)).last()?.subject == :smell(:cheese)
-  expect markers_on(three_doors(3600), at(280.0, 400.0)).is_empty()
+  _ = run(edit lost, Helm {}, 3600)
+  expect markers_on(lost, at(280.0, 400.0)).is_empty()
 }
 
 // The camera lags behind a slime, so here it's anywhere within 150 pixels of where it should be.
@@ -70,7 +67,6 @@ test "in any play on any screen, what's out of view is marked at the edge, and n
       }
     }
 
-    helm = Helm { turn: Turn.all[dice.below(3)], stroke: Stroke.all[dice.below(3)] }
-    for _ in 0..20 { _ = game.advance(helm) }
+    _ = run(edit game, any_helm(edit dice), 20)
   }
 }

@@ -1,7 +1,7 @@
 import random
 import ../rules/dungeons
+import ../rules/helpers { mash }
 import ../rules/pilot
-import ../rules/swimming { Stroke, Turn }
 
 // Just outside the right eye, the right cheek and the widest mouth, however the face is tilted.
 const half_outline = [
@@ -30,10 +30,9 @@ test "however the keys are mashed, the whole face stays in the jelly, and doesn'
   set_time_limit(120s)
   var game = Game(dungeons.all[each(0..dungeons.all.size)]), dice = random.new(each(0..4))
   var scene = Scene(game)
-  while game.fate is :swallowed and game.seconds() < 60.0 {
-    helm = Helm { turn: Turn.all[dice.below(3)], stroke: Stroke.all[dice.below(3)] }
-    for _ in 0..dice.below(90) { play_tick(edit game, edit scene, helm) }
-  }
+  mash(edit game, edit dice, seconds: 60.0, longest: 90, (edit it, helm) => {
+    play_tick(edit it, edit scene, helm)
+  })
 }
 
 test "the face stays in through a jam, gaps that run both ways, and slinking off after a win" {

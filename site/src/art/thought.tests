@@ -1,7 +1,7 @@
 import random
 import ../rules/dungeons
 import ../rules/game { Game }
-import ../rules/swimming { Helm, Stroke, Turn }
+import ../rules/helpers { mash }
 import ./face { Face }
 
 // The corners of a keyhole's brass case and of its sign, as doors.stet draws them.
@@ -31,18 +31,15 @@ test "in any play, the whole cloud is there, off keyholes and signs, and on its 
   set_time_limit(120s)
   var game = Game(dungeons.all[each(0..dungeons.all.size)]), dice = random.new(each(0..3))
   var face = Face(), thought = Thought()
-  while game.fate is :swallowed and game.seconds() < 60.0 {
-    helm = Helm { turn: Turn.all[dice.below(3)], stroke: Stroke.all[dice.below(3)] }
-    for _ in 0..dice.below(90) {
-      _ = game.advance(helm)
-      face.advance(game.floor, game.belly.slime)
-      thought.advance(game.heart(), game.heart() + face.offset, game.locks, game.seconds())
-      expect is_whole_and_clear(thought, game.locks)
-      if game.locks.all(lock => lock.mouth.distance_to(game.heart()) > 480.0) {
-        expect thought.puffs[0].center.distance_to(game.heart() + at(-84.0, -116.0)) < 3.001
-      }
+  mash(edit game, edit dice, seconds: 60.0, longest: 90, (edit it, helm) => {
+    _ = it.advance(helm)
+    face.advance(it.floor, it.belly.slime)
+    thought.advance(it.heart(), it.heart() + face.offset, it.locks, it.seconds())
+    expect is_whole_and_clear(thought, it.locks)
+    if it.locks.all(lock => lock.mouth.distance_to(it.heart()) > 480.0) {
+      expect thought.puffs[0].center.distance_to(it.heart() + at(-84.0, -116.0)) < 3.001
     }
-  }
+  })
 }
 
 test "going by a door either way, the cloud stays in the picture, and hops once at most" {

@@ -20,7 +20,7 @@ fn two_rooms() -> Floor {
 const start = Vector { x: 170.0, y: 216.0 }
 const eastward = Vector { x: crawl_speed }
 
-fn run(edit belly: Belly, wanted: Vector, helm: Helm, ticks: Int) {
+fn crawl(edit belly: Belly, wanted: Vector, helm: Helm, ticks: Int) {
   floor = two_rooms()
   gaps = floor.gaps()
   for tick in 0..ticks {
@@ -30,22 +30,22 @@ fn run(edit belly: Belly, wanted: Vector, helm: Helm, ticks: Int) {
 
 test "the key paddles the way that it faces, and backs up more slowly" {
   var ahead = Belly(start, pi / 2.0), astern = Belly(start, pi / 2.0)
-  run(edit ahead, Vector {}, Helm { stroke: :forward }, 30)
-  run(edit astern, Vector {}, Helm { stroke: :backward }, 30)
+  crawl(edit ahead, Vector {}, Helm { stroke: :forward }, 30)
+  crawl(edit astern, Vector {}, Helm { stroke: :backward }, 30)
   expect ahead.key.pose.center.distance_to(start + Vector { y: 39.0 }) < 2.0
   expect astern.key.pose.center.distance_to(start - Vector { y: 29.0 }) < 2.0
 }
 
 test "turning right is clockwise, at about half a turn a second" {
   var belly = Belly(start, 0.0)
-  run(edit belly, Vector {}, Helm { turn: :right }, 60)
+  crawl(edit belly, Vector {}, Helm { turn: :right }, 60)
   expect belly.key.pose.angle.is_near(pi, 0.1)
 }
 
 test "the currents roll forward down the middle, and back along the sides" {
   var belly = Belly(start, 0.0)
   expect belly.slime.current_at(start) == Vector {}
-  run(edit belly, eastward, Helm {}, 80)
+  crawl(edit belly, eastward, Helm {}, 80)
   expect belly.key.pose.center.x - belly.slime.heart.x > 20.0
   expect belly.slime.current_at(belly.slime.heart + Vector { y: 90.0 }).x < crawl_speed * 0.5
 }
@@ -83,7 +83,7 @@ test "a wall steers a slime that's crawling along it out into the room, and does
 
 test "a key that's roughly lined up slips through a gap, by either end" {
   var belly = Belly(start, each(0.0, 0.6, -0.6, pi, pi + 0.6))
-  run(edit belly, eastward, Helm {}, 560)
+  crawl(edit belly, eastward, Helm {}, 560)
   expect belly.slime.skin.points.all(point => point.x > 384.0)
 }
 
@@ -91,12 +91,12 @@ test "a key that's crosswise jams the slime in a gap, until it's turned" {
   gaps = two_rooms().gaps()
   var belly = Belly(start, each(pi / 2.0, -pi / 2.0, 1.3))
   expect belly.jam(gaps) is none
-  run(edit belly, eastward, Helm {}, 1500)
+  crawl(edit belly, eastward, Helm {}, 1500)
   expect belly.jam(gaps) == gaps.first()
   expect belly.slime.heart.x < 450.0 and belly.slime.skin.surrounds(gaps[0].center)
 
-  run(edit belly, eastward, Helm { turn: each(Turn.left, Turn.right) }, 28)
-  run(edit belly, eastward, Helm {}, 200)
+  crawl(edit belly, eastward, Helm { turn: each(Turn.left, Turn.right) }, 28)
+  crawl(edit belly, eastward, Helm {}, 200)
   expect belly.jam(gaps) is none and belly.key.pose.center.x > 430.0
 }
 
@@ -145,11 +145,11 @@ test "however they struggle, the physics keeps the key in without a tick being r
   struggles: [Struggle; 12],
 ) {
   var belly = Belly(start, 0.0)
-  run(edit belly, eastward, Helm {}, 200)
+  crawl(edit belly, eastward, Helm {}, 200)
   for struggle in struggles {
     speed = if struggle.is_flinching { flinch_speed } else { crawl_speed }
     wanted = Vector.toward(F64(struggle.direction) * pi / 4.0) * speed
-    run(edit belly, wanted, Helm { turn: struggle.turn, stroke: struggle.stroke }, 45)
+    crawl(edit belly, wanted, Helm { turn: struggle.turn, stroke: struggle.stroke }, 45)
     expect belly.slime.skin.surrounds(belly.slime.heart)
   }
 }

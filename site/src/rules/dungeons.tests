@@ -1,10 +1,11 @@
 import random
 import ./floor { Cell }
 import ./game { Game }
+import ./helpers { mash, middle_of }
 import ./pilot
 import ./scent { Scent }
 import ./slime { Slime, crawl_speed }
-import ./swimming { Helm, Stroke, Turn }
+import ./swimming { Helm }
 
 fn start(name: Str) -> Game {
   Game(all.first_where(plan => plan.name == name) else panic("no dungeon is called {name}"))
@@ -73,16 +74,12 @@ fn take_gem(edit game: Game) {
   if game.gem is some(place) { pilot.touch(edit game, place) }
 }
 
-fn pass(edit game: Game, column: Int, row: Int) {
-  pilot.herd_to(edit game, Cell { column, row }.center())
-}
+fn pass(edit game: Game, column: Int, row: Int) { pilot.herd_to(edit game, middle_of(column, row)) }
 
-fn crack(edit game: Game, column: Int, row: Int) {
-  pilot.crack(edit game, Cell { column, row }.center())
-}
+fn crack(edit game: Game, column: Int, row: Int) { pilot.crack(edit game, middle_of(column, row)) }
 
 fn rob(edit game: Game, rat: Int, column: Int, row: Int) {
-  pilot.rob(edit game, rat, Cell { column, row }.center())
+  pilot.rob(edit game, rat, middle_of(column, row))
 }
 
 fn wait_for_gate(edit game: Game) {
@@ -216,16 +213,13 @@ test "jamming the slime on the plate opens the gate, and then it smells the ham"
 test "a player who mashes the keys never freezes the slime, or gets the key into a wall" {
   set_time_limit(120s)
   var game = Game(all[each(0..all.size)]), dice = random.new(each(0..4))
-  while game.fate is :swallowed and game.seconds() < 90.0 {
-    helm = Helm { turn: Turn.all[dice.below(3)], stroke: Stroke.all[dice.below(3)] }
-    for _ in 0..dice.below(60) {
-      before = copy game.belly.slime.skin.points
-      _ = game.advance(helm)
-      if game.fate is not :swallowed { return }
-      expect game.belly.slime.skin.points != before
-      expect game.pose().beads().all(bead => game.floor.eject(bead, 13.0) == bead)
-    }
-  }
+  mash(edit game, edit dice, seconds: 90.0, longest: 60, (edit it, helm) => {
+    before = copy it.belly.slime.skin.points
+    _ = it.advance(helm)
+    if it.fate is not :swallowed { return }
+    expect it.belly.slime.skin.points != before
+    expect it.pose().beads().all(bead => it.floor.eject(bead, 13.0) == bead)
+  })
 }
 
 // Only the heart crawls here, with no key to hold it back.
@@ -260,16 +254,13 @@ test "the pilot wins each of the first eight dungeons on the very tick that it a
 // A digest of where the key and the slime are on every tick of a minute of random play.
 fn digest_of_play(plan: Plan, squares_up: fn(Game) -> Bool) -> u64 {
   var game = Game(plan), dice = random.new(7), digest = u64(0)
-  while game.fate is :swallowed and game.seconds() < 60.0 {
-    helm = Helm { turn: Turn.all[dice.below(3)], stroke: Stroke.all[dice.below(3)] }
-    for _ in 0..dice.below(60) {
-      events = game.advance(Helm { ..helm, squares_up: squares_up(game) })
-      (key, slime) = (game.belly.key, game.belly.slime)
-      places = [key.pose.center, key.velocity, slime.heart, slime.skin.point(game.ticks)]
-      numbers = places.flat_map(it => [it.x, it.y]) + [key.pose.angle, key.spin, F64(events.size)]
-      for number in numbers { digest = (digest *% 1099511628211) +% number.bits() }
-    }
-  }
+  mash(edit game, edit dice, seconds: 60.0, longest: 60, (edit it, helm) => {
+    events = it.advance(Helm { ..helm, squares_up: squares_up(it) })
+    (key, slime) = (it.belly.key, it.belly.slime)
+    places = [key.pose.center, key.velocity, slime.heart, slime.skin.point(it.ticks)]
+    numbers = places.flat_map(at => [at.x, at.y]) + [key.pose.angle, key.spin, F64(events.size)]
+    for number in numbers { digest = (digest *% 1099511628211) +% number.bits() }
+  })
 
   digest
 }

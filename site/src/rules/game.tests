@@ -2,6 +2,7 @@ import math { pi }
 import random
 import ./dungeons
 import ./floor { Cell }
+import ./helpers { any_helm, keepings, mash, run }
 import ./pilot
 import ./swimming { Stroke, Turn }
 
@@ -25,13 +26,6 @@ fn hall(map_row: Text) -> Game {
   open = "#...................#"
   map: List<Text> = [open, open, open, open, map_row, open, open, open, open]
   Game(Plan { name: "Test", hint: "", teeth: [:tall; 4], locks: [], map })
-}
-
-fn run(edit game: Game, helm: Helm, ticks: Int) -> List<Event> {
-  var events = List<Event>()
-  for _ in 0..ticks { events += game.advance(helm) }
-
-  events
 }
 
 fn heading(game: Game, direction: Vector) -> Helm { Helm.toward(game.pose(), direction) }
@@ -368,21 +362,18 @@ test "however the player struggles, a jam lasts until the key turns or the slime
   for _ in 0..10 {
     var game = two_rooms()
     pilot.steer(edit game, _ => Helm { stroke: :backward }, it => it.heart().x > 330.0)
-    while game.seconds() < 15.0 {
-      helm = Helm { turn: Turn.all[dice.below(3)], stroke: Stroke.all[dice.below(3)] }
-      for _ in 0..dice.below(60) {
-        was_jammed = game.jam is not none
-        is_announced = game.advance(helm).any(event => event is :jammed(_))
-        is_jammed = game.jam is not none
-        expect is_announced == (is_jammed and not was_jammed)
-        if was_jammed and slant(game) > 51.0 and straddles_the_wall(game) { expect is_jammed }
-        if slant(game) < 49.0 or game.heart().distance_to(game.gaps[0].center) > 110.0 {
-          expect not is_jammed
-        }
-
-        if is_announced { jams += 1 }
+    mash(edit game, edit dice, seconds: 15.0, longest: 60, (edit it, helm) => {
+      was_jammed = it.jam is not none
+      is_announced = it.advance(helm).any(event => event is :jammed(_))
+      is_jammed = it.jam is not none
+      expect is_announced == (is_jammed and not was_jammed)
+      if was_jammed and slant(it) > 51.0 and straddles_the_wall(it) { expect is_jammed }
+      if slant(it) < 49.0 or it.heart().distance_to(it.gaps[0].center) > 110.0 {
+        expect not is_jammed
       }
-    }
+
+      if is_announced { jams += 1 }
+    })
   }
 
   expect jams >= 3
@@ -394,8 +385,6 @@ test "a lock rattles for a second after it has refused the key" {
   expect run(edit game, Helm { stroke: :backward }, 59).is_empty() and game.rebuff() is not none
   expect run(edit game, Helm {}, 1).is_empty() and game.rebuff() is none
 }
-
-fn keepings(game: Game) -> List<smell.Keeping> { game.smells.map(smell => smell.keeping) }
 
 test "a jar has no smell until the tick that the tip cracks it, which isn't a poke" {
   var game = hall("#.........S.H...O...#")
@@ -558,10 +547,7 @@ fn square_up_all_over(take game: Game, edit dice: random.Rng, seconds: F64) {
   compass = [east, north * -1.0, east * -1.0, north]
   var helm = Helm {}
   while game.fate is :swallowed and game.seconds() < seconds {
-    if dice.below(12) == 0 {
-      helm = Helm { turn: Turn.all[dice.below(3)], stroke: Stroke.all[dice.below(3)] }
-    }
-
+    if dice.below(12) == 0 { helm = any_helm(edit dice) }
     nearest = compass.max_by(way => way.dot(game.pose().facing())) else east
     var pressed = copy game
     expect pressed.advance(Helm { ..helm, squares_up: true }).count(it => it == :squared) == 1

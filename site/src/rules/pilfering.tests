@@ -2,11 +2,11 @@ import random
 import ./dungeons
 import ./floor { Cell }
 import ./game { Game }
+import ./helpers { any_helm, keepings, middle_of, run }
 import ./pilot
 import ./plan { Lure, Plan, Route }
 import ./scent { Scent }
-import ./smell { Keeping }
-import ./swimming { Helm, Stroke, Turn }
+import ./swimming { Helm }
 import ./vector { Vector }
 
 // Thirteen rows of open floor, with this one in the middle, as row 6.
@@ -14,13 +14,6 @@ fn kitchen(middle: Text, routes: List<Route>, others: Str = "") -> Game {
   row = if others.is_empty() { ".".repeat(middle.size) } else { Text(others) }
   map = List.filled(6, row) + [middle] + List.filled(6, row)
   Game(Plan { name: "Test", hint: "", teeth: [:tall; 4], locks: [], routes, map })
-}
-
-fn run(edit game: Game, ticks: Int, helm: Helm = Helm {}) -> List<Event> {
-  var events = List<Event>()
-  for _ in 0..ticks { events += game.advance(helm) }
-
-  events
 }
 
 // Steers until something happens, or for a minute.
@@ -33,15 +26,12 @@ fn next_events(edit game: Game, helm: fn(Game) -> Helm) -> List<Event> {
   []
 }
 
-fn middle_of(column: Int, row: Int) -> Vector { Cell { column, row }.center() }
-fn keepings(game: Game) -> List<Keeping> { game.smells.map(smell => smell.keeping) }
-
 test "a rat's cheese smells from wherever the rat is, so the slime chases it only while it's near" {
   (column, strength, is_chased) = each((12, 350, true), (15, 280, false))
   var game =
     kitchen("...O..S.............", [Route { corners: [(column, 6), (19, 6)], food: :cheese }])
   expect game.strengths() == [300, strength]
-  _ = run(edit game, 30)
+  _ = run(edit game, Helm {}, 30)
   expect (game.heart().x > 312.0) == is_chased
 }
 
@@ -60,7 +50,7 @@ test "cheese that's carried right under the heart loses no bite" {
 test "a rat leaves a jar and a drain where they are, and runs on" {
   var game =
     kitchen("...S...#..C.O...", [Route { corners: [(8, 6), (15, 6)] }], others: ".......#........")
-  expect run(edit game, 300).is_empty() and keepings(game) == [:loose, :sealed]
+  expect run(edit game, Helm {}, 300).is_empty() and keepings(game) == [:loose, :sealed]
   expect game.rats[0].place.distance_to(middle_of(8, 6) + Vector { x: 270.0 }) < 0.001
 }
 
@@ -111,7 +101,7 @@ test "a half-eaten cheese is safe while it's covered, and is then stolen, droppe
 test "a rat takes back what it dropped as soon as it comes round, if the slime isn't on it by then" {
   var game = kitchen("k.........S....", [Route { corners: [(11, 6), (11, 12)], food: :mushroom }])
   [:dropped(place)] = next_events(edit game, _ => Helm {}) else panic("the rat runs into the tip")
-  expect run(edit game, 180).is_empty() and keepings(game) == [:loose, :loose]
+  expect run(edit game, Helm {}, 180).is_empty() and keepings(game) == [:loose, :loose]
   expect game.advance(Helm {}) == [:stole(place)] and keepings(game) == [:loose, :carried(0)]
 }
 
@@ -123,20 +113,20 @@ test "of two rats that reach a mushroom together, one carries it off" {
   var game = kitchen("...S..........m..", routes)
   expect next_events(edit game, _ => Helm {}) == [:stole(middle_of(14, 6))]
   expect game.rats.all(rat => rat.place.distance_to(middle_of(14, 6)) < 18.0)
-  expect run(edit game, 100).is_empty() and keepings(game) == [:carried(0)]
+  expect run(edit game, Helm {}, 100).is_empty() and keepings(game) == [:carried(0)]
   expect game.smells[0].place == game.rats[0].place and game.strengths().size == 1
 }
 
 test "a rat with cheese runs over a mushroom, and keeps the cheese" {
   var game = kitchen("...S..........m..", [Route { corners: [(14, 4), (14, 12)], food: :cheese }])
-  expect run(edit game, 200).is_empty() and keepings(game) == [:loose, :carried(0)]
+  expect run(edit game, Helm {}, 200).is_empty() and keepings(game) == [:loose, :carried(0)]
   expect game.smells.map(smell => smell.place) == [middle_of(14, 6), game.rats[0].place]
 }
 
 test "touching an empty-pawed rat does nothing to it, the key or the slime" {
   var game = kitchen("......S......", [Route { corners: [(6, 2), (6, 12)] }])
   var ratless = kitchen("......S......", [])
-  expect run(edit game, 400).is_empty() and run(edit ratless, 400).is_empty()
+  expect run(edit game, Helm {}, 400).is_empty() and run(edit ratless, Helm {}, 400).is_empty()
   expect game.rats[0].steps == 400 and game.belly == ratless.belly
 }
 
@@ -277,10 +267,7 @@ test "however the keys are mashed, every piece of food is where the model has it
     var game = Game(plans[max(0, seed - 15)]), dice = random.new(seed), helm = Helm {}
     var model = Model { pieces: pieces_in(game), dazed_until: game.rats.map(_ => 0) }
     while game.fate is :swallowed and game.seconds() < 30.0 {
-      if dice.below(30) == 0 {
-        helm = Helm { turn: Turn.all[dice.below(3)], stroke: Stroke.all[dice.below(3)] }
-      }
-
+      if dice.below(30) == 0 { helm = any_helm(edit dice) }
       before = copy game.rats
       events = game.advance(helm)
       for i, rat in game.rats {

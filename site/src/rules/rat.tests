@@ -1,6 +1,5 @@
 import ./floor { Cell }
-
-fn middle_of(column: Int, row: Int) -> Vector { Cell { column, row }.center() }
+import ./helpers { middle_of }
 
 fn places(edit rat: Rat, floor: Floor, ticks: Int) -> List<Vector> {
   var visited = List<Vector>()

@@ -1,11 +1,10 @@
 import random
+import ./helpers { middle_of }
 
 // A wall hangs down between two arms of a room, and the cell at the far right is sealed off.
 fn horseshoe() -> Floor {
   Floor(["#######", "#.#.#.#", "#.#.###", "#...###", "#######"])
 }
-
-fn middle_of(column: Int, row: Int) -> Vector { Cell { column, row }.center() }
 
 test "a smell goes round a wall, and has half its strength after six tiles" {
   floor = horseshoe()
