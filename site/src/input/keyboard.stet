@@ -41,6 +41,7 @@ var is_space_from_play = false
 task hear_keys {
   window.on_keydown(event => press(event), capture: true)
   window.on_keyup(event => release(event), capture: true)
+  window.on_keydown(_ => sound.wake(), capture: true)
 
   // A key that's let go in another window is never reported, so leaving lets go of them all.
   window.on_blur(_ => @down = Map())
@@ -52,8 +53,6 @@ fn press(event: KeyboardEvent) {
     :squares_up => square_up(event)
     :may_be_shortcut => run_shortcut(event)
   }
-
-  sound.wake()
 }
 
 fn release(event: KeyboardEvent) {
