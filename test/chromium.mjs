@@ -63,6 +63,7 @@ class Tab {
     return this.send("Emulation.setDeviceMetricsOverride", { width, height, deviceScaleFactor: 1, mobile: false });
   }
 
+  seconds() { return this.read("clockSeconds()"); }
   has(selector) { return this.read(`document.querySelector('${selector}') !== null`); }
   key(type, key, code) { return this.send("Input.dispatchKeyEvent", { type, key, code }); }
 
@@ -86,6 +87,11 @@ class Tab {
     await this.mouse("mousePressed", point);
     await this.mouse("mouseReleased", point);
   }
+}
+
+// This runs in every page, and gives it a way to read the game's clock.
+function addClockReader() {
+  window.clockSeconds = () => parseFloat(document.querySelector(".clock").textContent);
 }
 
 // This runs in the page, as a prelude. Each frame then takes `frameMs` of the page's time.
@@ -124,7 +130,7 @@ export async function play(steps, prelude = "", graphics = ["--disable-gpu"]) {
     await tab.resize(800, 560);
     await tab.send("Emulation.setFocusEmulationEnabled", { enabled: true });
     await tab.send("Page.enable");
-    await tab.send("Page.addScriptToEvaluateOnNewDocument", { source: prelude });
+    await tab.send("Page.addScriptToEvaluateOnNewDocument", { source: `(${addClockReader})(); ${prelude}` });
     await tab.visit(`http://127.0.0.1:${server.address().port}/`);
     await steps(tab, send);
   } finally {

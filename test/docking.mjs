@@ -28,7 +28,6 @@ function spy() {
   const boxes = selector => [...document.querySelectorAll(selector)].map(it => it.getBoundingClientRect());
   const overlap = (a, b) => a.left < b.right && b.left < a.right && a.top < b.bottom && b.top < a.bottom;
   const isWithin = (a, b) => b.left <= a.left && a.right <= b.right && b.top <= a.top && a.bottom <= b.bottom;
-  const seconds = () => parseFloat(document.querySelector(".clock").textContent);
   window.pads = () => JSON.stringify(boxes(".pads button"));
 
   // Plays on until a time, and looks at each frame that has the key's middle within a key's length
@@ -36,7 +35,7 @@ function spy() {
   window.watch = async until => {
     const faults = [];
     let dockings = 0;
-    for (frameMs = 100; seconds() < until;) {
+    for (frameMs = 100; clockSeconds() < until;) {
       keyholes = [];
       await new Promise(requestAnimationFrame);
       const [canvas] = boxes("canvas");
@@ -44,9 +43,9 @@ function spy() {
         const distance = Math.hypot(key.x + key.width / 2 - mouth.x, key.y + key.height / 2 - mouth.y);
         if (distance > key.width) continue;
         dockings++;
-        if (!isWithin(key, canvas)) faults.push(`${seconds()} s: the key is cut off`);
-        if (!isWithin(box, canvas)) faults.push(`${seconds()} s: the keyhole is cut off`);
-        if (boxes(".pads button").some(pad => overlap(pad, box))) faults.push(`${seconds()} s: a pad is over the keyhole`);
+        if (!isWithin(key, canvas)) faults.push(`${clockSeconds()} s: the key is cut off`);
+        if (!isWithin(box, canvas)) faults.push(`${clockSeconds()} s: the keyhole is cut off`);
+        if (boxes(".pads button").some(pad => overlap(pad, box))) faults.push(`${clockSeconds()} s: a pad is over the keyhole`);
       }
     }
 

@@ -46,22 +46,21 @@ const withGpu = steps => play(async (tab, browser) => {
   await tab.resize(320, 480);
   await steps(tab, browser);
 }, `(${takeOverClock})(); (${watch})()`, gpu);
-const seconds = "parseFloat(document.querySelector('.clock').textContent)";
 
 await withGpu(async (tab, browser) => {
   await tab.click(".start button");
   await tab.press(" ", "Space");
   await pass(tab, 10);
   await tab.press("p", "KeyP");
-  const paused = await tab.read(seconds);
+  const paused = await tab.seconds();
   await comesBack(tab, browser, "The Pantry");
 
   await tab.click("dialog .primary");
   await frames(tab, 2);
-  assert(paused > 0 && await tab.read(seconds) === paused, "it's the same attempt");
+  assert(paused > 0 && await tab.seconds() === paused, "it's the same attempt");
   assert.equal(await tab.read("differences(before)"), 0);
   await tab.read("frameMs = 100");
-  await tab.until(`${seconds} > ${paused}`);
+  await tab.until(`clockSeconds() > ${paused}`);
 });
 
 // So does all that the other screens draw, and again after a second reset. The Great Kitchen has one

@@ -65,8 +65,7 @@ const space = tab => tab.press(" ", "Space");
 async function tonesFrom(tab, steps) {
   await tab.read("tones = 0");
   await steps();
-  const clock = "parseFloat(document.querySelector('.clock').textContent)";
-  await tab.until(`${clock} > ${await tab.read(clock) + 0.3}`);
+  await tab.until(`clockSeconds() > ${await tab.seconds() + 0.3}`);
   return tab.read("tones");
 }
 

@@ -1,25 +1,30 @@
 import test_tabs { becomes_true, css, role, wait }
+import ./rules/dungeons
+import ./rules/game { Game }
+import ./rules/vector { Vector }
 import ./visitor {
-  canvas, clock, color_in_pantry, dock_in_the_pantry, first_dungeon, hold, phone, picture,
+  canvas, clock, color_in, dock_in_the_pantry, enter, entrance, first_dungeon, hold, phone, picture,
   point_at_pantry_lock, title_screen,
 }
 
 with test_tabs
 
 test "the slime sleeps until a control is touched, and then crawls toward the cheese" {
-  tab = first_dungeon()
-  expect clock(tab) == "0.0 s" and color_in_pantry(tab, 168.0, 270.0).1 > 110
+  (tab, pantry) = (first_dungeon(), Game(dungeons.all[0]))
+  expect clock(tab) == "0.0 s" and color_in(tab, pantry, Vector { x: 168.0, y: 270.0 }).1 > 110
   expect picture(tab) == "The slime is asleep" and tab.is_disabled("Pause")
   tab.press("down")
   wait(4s)
   expect clock(tab) == "4.0 s" and picture(tab) == "The slime is heading for the cheese"
-  expect color_in_pantry(tab, 168.0, 270.0).1 < 80 and color_in_pantry(tab, 340.0, 270.0).1 > 110
+  expect color_in(tab, pantry, Vector { x: 168.0, y: 270.0 }).1 < 80
+    and color_in(tab, pantry, Vector { x: 340.0, y: 270.0 }).1 > 110
 }
 
 test "paddling into the front of the slime sends it back" {
-  tab = first_dungeon()
+  (tab, pantry) = (first_dungeon(), Game(dungeons.all[0]))
   hold(tab, "w", 1200ms)
-  expect picture(tab) == "The slime is flinching" and color_in_pantry(tab, 56.0, 216.0).1 > 110
+  expect picture(tab) == "The slime is flinching"
+    and color_in(tab, pantry, Vector { x: 56.0, y: 216.0 }).1 > 110
 }
 
 test "docking opens the door, and leads on to the next dungeon" {
@@ -131,7 +136,7 @@ test "a win counts even if the player leaves before its card comes up" {
 
 test "a crosswise key jams the slime in a gap, and turning it lets the slime through" {
   tab = title_screen()
-  tab.click(css(".dungeons .name", text: "Mind the Gap"))
+  enter(tab, "Mind the Gap")
   hold(tab, "right", 500ms)
   wait(8s)
   expect tab.is_visible("Jammed! Turn to slip through.")
@@ -142,7 +147,7 @@ test "a crosswise key jams the slime in a gap, and turning it lets the slime thr
 
 test "an anvil changes the key in the bar, and starting over changes it back" {
   tab = title_screen()
-  tab.click(css(".dungeons .name", text: "The Locksmith's Floor"))
+  enter(tab, "The Locksmith's Floor")
   tab.click("Wake the slime")
   wait(13s)
   expect tab.name_of(css(".yours svg")) == "Your teeth: short, tall, short, short"
@@ -223,7 +228,7 @@ test "on the narrowest phone, the pad for paddling is all on the screen" {
 test "on any touch screen, each of a dungeon's buttons is in sight, and clear of the others" {
   set_time_limit(120s)
   tab = phone()
-  tab.tap(css(".dungeons .name", text: "The Locksmith's Floor"))
+  tab.tap(entrance("The Locksmith's Floor"))
   for narrow in [320, 344, 360, 412, 768] {
     for (width, height) in [(narrow, narrow * 7 / 4), (narrow * 7 / 4, narrow)] {
       tab.resize(width, height)
@@ -257,7 +262,7 @@ test "M mutes the sound, which stays muted after a reload until it's switched ba
 
 test "the pause card shows the teeth of every lock, and the keys work again after it" {
   tab = title_screen()
-  tab.click(css(".dungeons .name", text: "Three Doors"))
+  enter(tab, "Three Doors")
   tab.click("Wake the slime")
   tab.click("Pause")
   expect tab.is_visible(role(:img, "Lock 1: tall, middle, middle, short"))

@@ -1,5 +1,3 @@
-// These play far into the last two dungeons, so they do it in a small window, where frames are
-// cheap.
 import test_tabs { BrowserTab, css, wait }
 import ./rules/game { Game }
 import ./rules/pilot
@@ -7,28 +5,9 @@ import ./rules/plan { Lure }
 import ./rules/scent { Scent }
 import ./rules/swimming { Helm }
 import ./rules/vector { Vector }
-import ./visitor { color_in, enter, keys_for }
+import ./visitor { color_in, enter, play_far, title_screen }
 
 with test_tabs
-
-// The pilot plays a game of its own, and presses the same keys in the page, six ticks at a time.
-fn play_along(tab: BrowserTab, edit game: Game, helm: fn(Game) -> Helm, is_done: fn(Game) -> Bool) {
-  var held = List<Text>()
-  tab.resize(320, 300)
-  while game.fate is :swallowed and game.seconds() < 100.0 and not is_done(game) {
-    choice = helm(game)
-    keys = keys_for(choice)
-    for key in held.filter(it => not keys.has(it)) { tab.key_up(key) }
-    for key in keys.filter(it => not held.has(it)) { tab.key_down(key) }
-    held = keys
-    wait(100ms)
-    for _ in 0..6 { _ = game.advance(choice) }
-  }
-
-  for key in held { tab.key_up(key) }
-
-  tab.resize(1184, 720)
-}
 
 fn through_the_vault(game: Game) -> Helm {
   lock = game.locks[1]
@@ -74,10 +53,11 @@ fn through_the_kitchen(game: Game) -> Helm {
 
 test "winning The Vault leads on to the Kitchens" {
   set_time_limit(240s)
-  tab = enter("The Vault")
+  tab = title_screen()
+  enter(tab, "The Vault")
   var game = Game(dungeons.all[7])
   tab.click("Wake the slime")
-  play_along(tab, edit game, it => through_the_vault(it), _ => false)
+  play_far(tab, edit game, it => through_the_vault(it), _ => false)
   wait(3s)
   expect tab.is_visible("Click!") and not tab.is_visible("Free at last!")
   tab.click("Next dungeon")
@@ -86,10 +66,11 @@ test "winning The Vault leads on to the Kitchens" {
 
 test "winning dungeon 12 is the end" {
   set_time_limit(240s)
-  tab = enter("The Great Kitchen")
+  tab = title_screen()
+  enter(tab, "The Great Kitchen")
   var game = Game(dungeons.all[11])
   tab.click("Wake the slime")
-  play_along(tab, edit game, it => through_the_kitchen(it), _ => false)
+  play_far(tab, edit game, it => through_the_kitchen(it), _ => false)
   wait(3s)
   expect tab.is_visible("Free at last!") and not tab.is_visible("Next dungeon")
   expect tab.is_visible("You opened The Great Kitchen in {narration.clock(game.ticks)}.")
@@ -110,20 +91,21 @@ fn is_drawn_as_in(tab: BrowserTab, game: Game) -> Bool {
 
 test "the rats wait for the slime to wake and stop in a pause, and R puts everything back" {
   set_time_limit(240s)
-  tab = enter("The Great Kitchen")
+  tab = title_screen()
+  enter(tab, "The Great Kitchen")
   start = Game(dungeons.all[11])
   wait(5s)
   expect is_drawn_as_in(tab, start)
 
   var game = copy start
   tab.click("Wake the slime")
-  play_along(tab, edit game, it => through_the_kitchen(it), it => it.ticks == 120)
+  play_far(tab, edit game, it => through_the_kitchen(it), it => it.ticks == 120)
   tab.press("p")
   wait(5s)
   expect is_drawn_as_in(tab, game) and not is_drawn_as_in(tab, start)
 
   tab.press("p")
-  play_along(tab, edit game, it => through_the_kitchen(it), it => it.rats[1].is_dazed())
+  play_far(tab, edit game, it => through_the_kitchen(it), it => it.rats[1].is_dazed())
   expect game.rats[1].is_dazed() and jar_of(game, :cheese) is none
   expect visitor.picture(tab) == "The slime is heading for the cake"
   tab.press("r")

@@ -3,7 +3,8 @@ import ./rules/dungeons
 import ./rules/game { Game }
 import ./rules/pilot
 import ./rules/scent { Scent }
-import ./visitor { dock_in_the_pantry, first_dungeon, keys_for, title_screen }
+import ./rules/swimming { Helm }
+import ./visitor { dock_in_the_pantry, enter, first_dungeon, play_along, title_screen }
 
 with test_tabs
 
@@ -33,30 +34,27 @@ test "a saved time that's absurdly long doesn't take its dungeon off the title s
   expect tab.texts(css(".best")) == ["153722867280912930.1 s"]
 }
 
-// The pilot plays a game of its own, and presses the same keys in the page, three ticks at a time.
+fn herd_and_dock(game: Game, way: Scent) -> Helm {
+  lock = game.locks[0]
+  if game.heart().distance_to(lock.mouth) < 130.0 {
+    pilot.dock(game, lock)
+  } else {
+    pilot.herd(game, way)
+  }
+}
+
 test "a win in a later dungeon is saved under that dungeon's name, with its exact time" {
   set_time_limit(120s)
   tab = open_blank_tab()
   tab.set_frame_rate(20)
   tab.visit("/")
-  tab.click(css(".dungeons .name", text: "A Ticklish Matter"))
-  wait(200ms)
+  enter(tab, "A Ticklish Matter")
   tab.click("Wake the slime")
 
-  var game = Game(dungeons.all[1]), held = List<Text>()
+  var game = Game(dungeons.all[1])
   lock = game.locks[0]
   way = Scent(game.floor, lock.mouth - lock.inward * 40.0)
-  while game.fate is :swallowed and game.seconds() < 60.0 {
-    is_near = game.heart().distance_to(lock.mouth) < 130.0
-    helm = if is_near { pilot.dock(game, lock) } else { pilot.herd(game, way) }
-    keys = keys_for(helm)
-    for key in held.filter(it => not keys.has(it)) { tab.key_up(key) }
-    for key in keys.filter(it => not held.has(it)) { tab.key_down(key) }
-    held = keys
-    wait(50ms)
-    for _ in 0..3 { _ = game.advance(helm) }
-  }
-
+  play_along(tab, edit game, 3, it => herd_and_dock(it, way), it => it.seconds() >= 60.0)
   expect game.fate is :unlocked(_)
   record = `{"ticks":` + "{game.ticks}" + `,"has_gem":` + "{game.gem is none}" + `}`
   expect saved_text(tab) == `{"by_name":{"A Ticklish Matter":` + record + `}}`

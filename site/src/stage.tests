@@ -5,7 +5,7 @@ import ./rules/helpers { run }
 import ./rules/swimming { Helm }
 import ./rules/vector { Vector }
 import ./visitor {
-  canvas, color_in, color_in_pantry, coral, dock_in_the_pantry, enter, first_dungeon, hold,
+  canvas, color_in, coral, dock_in_the_pantry, enter, entrance, first_dungeon, hold,
   is_key_drawn_as_in, middle_of, phone, title_screen,
 }
 
@@ -15,8 +15,9 @@ const blue = (95, 227, 255)
 const cream = (255, 244, 214)
 
 test "the sign by the door and the badge in the bar both show tall, short, middle and tall" {
-  tab = first_dungeon()
-  colors = [0.0, 1.0, 2.0, 3.0].map(i => color_in_pantry(tab, 745.0 + 9.5 * i, 120.0))
+  (tab, pantry) = (first_dungeon(), Game(dungeons.all[0]))
+  colors =
+    [0.0, 1.0, 2.0, 3.0].map(i => color_in(tab, pantry, Vector { x: 745.0 + 9.5 * i, y: 120.0 }))
   expect colors == [coral, blue, cream, coral]
   expect tab.is_visible(role(:img, "Your teeth: tall, short, middle, tall"))
 }
@@ -64,7 +65,7 @@ test "jammed on the plate in The Winch, the advice is clear of the dungeon" {
   set_time_limit(120s)
   tab = title_screen()
   tab.resize(each(1280, 390), 760)
-  tab.click(css(".dungeons .name", text: "The Winch"))
+  enter(tab, "The Winch")
   hold(tab, "right", 500ms)
   wait(9s)
   expect tab.has_text(advice, "Jammed on the plate")
@@ -75,7 +76,7 @@ test "jammed on the plate in The Winch, the advice is clear of the dungeon" {
 test "on any screen, advice is in sight, covers no dungeon or button, and moves nothing" {
   set_time_limit(120s)
   tab = if each(true, false) { phone() } else { title_screen() }
-  tab.click(css(".dungeons .name", text: each("The Winch", "The Sewers")))
+  enter(tab, each("The Winch", "The Sewers"))
   hold(tab, "right", 500ms)
   expect not tab.is_visible(advice)
   sizes = [(1280, 760), (768, 1024), (844, 390), (568, 320), (440, 900), (390, 760), (320, 560)]
@@ -99,7 +100,7 @@ test "flat against the west wall of Three Doors, the slime shows both eyes and i
   set_time_limit(120s)
   tab = title_screen()
   tab.resize(1280, 760)
-  tab.click(css(".dungeons .name", text: "Three Doors"))
+  enter(tab, "Three Doors")
   hold(tab, "up", 2s)
 
   // Nothing in the jelly is as dark a green as the eyes and the mouth, even in the key's glow.
@@ -146,7 +147,7 @@ test "four seconds into Three Doors, a phone marks two doors with their teeth, a
   tab = if is_phone { phone() } else { title_screen() }
   tab.set_reduced_motion(false)
   if not is_phone { tab.resize(1280, 760) }
-  tab.click(css(".dungeons .name", text: "Three Doors"))
+  enter(tab, "Three Doors")
   tab.click("Wake the slime")
   wait(4s)
   expected: List<Text> = if is_phone {
@@ -160,7 +161,8 @@ test "four seconds into Three Doors, a phone marks two doors with their teeth, a
 
 test "jammed in The Winch, the thought is a white cloud that's wider than a drain, with a trail" {
   set_time_limit(120s)
-  tab = enter("The Winch")
+  tab = title_screen()
+  enter(tab, "The Winch")
   hold(tab, "right", 500ms)
   wait(9s)
   var game = Game(dungeons.all[4])
@@ -182,7 +184,7 @@ test "twenty seconds into The Vault, both the cloud and the whole of the upper k
   tab = title_screen()
   tab.set_reduced_motion(false)
   tab.resize(1280, 760)
-  tab.click(css(".dungeons .name", text: "The Vault"))
+  enter(tab, "The Vault")
   tab.click("Wake the slime")
   wait(20s)
   expect visitor.picture(tab) == "The slime is heading for the drain"
@@ -200,7 +202,8 @@ test "twenty seconds into The Vault, both the cloud and the whole of the upper k
 
 test "on open floor, the plate's dial is beside the gate, and not over the slime" {
   set_time_limit(120s)
-  tab = enter("The Scullery")
+  tab = title_screen()
+  enter(tab, "The Scullery")
   hold(tab, "down", 10500ms)
   hold(tab, "up", 900ms)
   wait(2s)
@@ -212,7 +215,8 @@ test "on open floor, the plate's dial is beside the gate, and not over the slime
 
 test "a theft is ringed in red for a moment" {
   set_time_limit(120s)
-  tab = enter("Stop, Thief!")
+  tab = title_screen()
+  enter(tab, "Stop, Thief!")
   tab.click("Wake the slime")
   game = Game(dungeons.all[9])
   circle = List.filled_by(12, i => game.smells[1].place + Vector.toward(F64(i) * 0.52) * 35.0)
@@ -225,7 +229,8 @@ test "a theft is ringed in red for a moment" {
 
 test "the wisps lead to a rat that has run off with the cheese, and no further" {
   set_time_limit(120s)
-  tab = enter("Stop, Thief!")
+  tab = title_screen()
+  enter(tab, "Stop, Thief!")
   tab.click("Wake the slime")
   wait(9s)
   var game = Game(dungeons.all[9])
@@ -242,7 +247,7 @@ test "the wisps lead to a rat that has run off with the cheese, and no further" 
 test "on any touch screen and under any hint, the pads stay put as one of them wakes the slime" {
   set_time_limit(120s)
   tab = phone()
-  tab.tap(css(".dungeons .name", text: each("Mind the Gap", "The Sewers")))
+  tab.tap(entrance(each("Mind the Gap", "The Sewers")))
   for (width, height) in [(480, 320), (568, 320), (667, 375), (844, 390), (320, 480), (390, 760)] {
     tab.resize(width, height)
     tab.press("r")

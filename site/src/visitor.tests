@@ -1,6 +1,8 @@
 // Steps that the page's tests share.
 import test_tabs { BoundingBox, BrowserTab, css, open_blank_tab, wait }
+import ./rules/dungeons
 import ./rules/game { Game }
+import ./rules/helpers { run }
 import ./rules/swimming { Helm }
 import ./rules/vector { Vector }
 
@@ -24,11 +26,12 @@ pub fn first_dungeon() -> BrowserTab {
   tab
 }
 
-pub fn enter(name: Str) -> BrowserTab {
-  tab = title_screen()
-  tab.click(css(".dungeons .name", text: name))
+// A dungeon's button on the title screen.
+pub fn entrance(name: Str) -> Text { css(".dungeons .name", text: name) }
+
+pub fn enter(tab: BrowserTab, name: Str) {
+  tab.click(entrance(name))
   wait(200ms)
-  tab
 }
 
 // Where a place in a dungeon is on the canvas, while that shows the whole of it and 40 pixels of
@@ -46,20 +49,13 @@ pub fn color_in(tab: BrowserTab, game: Game, place: Vector) -> (Int, Int, Int) {
   (color.r, color.g, color.b)
 }
 
-// The color at a point in the first dungeon, which is 1104 by 480.
-pub fn color_in_pantry(tab: BrowserTab, x: F64, y: F64) -> (Int, Int, Int) {
-  top = (tab.bounding_box(canvas).height - 480.0) / 2.0
-  color = tab.color_at(canvas, x + 40.0, y + top)
-  (color.r, color.g, color.b)
-}
-
 // These points are on the first and the last tooth, which are both tall in the first dungeon.
 pub fn tall_teeth(game: Game) -> List<Vector> {
   [3.0, 31.5].map(along => game.pose().along(along) + game.pose().facing().across() * 7.5)
 }
 
 pub fn is_key_drawn_as_in(tab: BrowserTab, game: Game) -> Bool {
-  tall_teeth(game).all(point => color_in_pantry(tab, point.x, point.y) == coral)
+  tall_teeth(game).all(point => color_in(tab, game, point) == coral)
 }
 
 pub fn hold(tab: BrowserTab, key: Str, time: Duration) {
@@ -79,7 +75,7 @@ pub fn dock_in_the_pantry(tab: BrowserTab) {
   hold(tab, "up", 500ms)
 }
 
-pub fn keys_for(helm: Helm) -> List<Text> {
+fn keys_for(helm: Helm) -> List<Text> {
   held = [
     ("a", helm.turn == :left),
     ("d", helm.turn == :right),
@@ -87,6 +83,40 @@ pub fn keys_for(helm: Helm) -> List<Text> {
     ("s", helm.stroke == :backward),
   ]
   held.filter(key => key.1).map(key => Text(key.0))
+}
+
+// The pilot plays a game of its own, and presses the same keys in the page, for a frame at a time.
+pub fn play_along(
+  tab: BrowserTab,
+  edit game: Game,
+  ticks_a_frame: Int,
+  helm: fn(Game) -> Helm,
+  is_done: fn(Game) -> Bool,
+) {
+  var held = List<Text>()
+  while game.fate is :swallowed and game.seconds() < 100.0 and not is_done(game) {
+    choice = helm(game)
+    keys = keys_for(choice)
+    for key in held.filter(it => not keys.has(it)) { tab.key_up(key) }
+    for key in keys.filter(it => not held.has(it)) { tab.key_down(key) }
+    held = keys
+    wait(1s * ticks_a_frame / 60)
+    _ = run(edit game, choice, ticks_a_frame)
+  }
+
+  for key in held { tab.key_up(key) }
+}
+
+// Plays along for a long way, and so does it in a small window, where frames are cheap.
+pub fn play_far(
+  tab: BrowserTab,
+  edit game: Game,
+  helm: fn(Game) -> Helm,
+  is_done: fn(Game) -> Bool,
+) {
+  tab.resize(320, 300)
+  play_along(tab, edit game, 6, helm, is_done)
+  tab.resize(1184, 720)
 }
 
 pub fn phone(size: (Int, Int) = (390, 760)) -> BrowserTab {
@@ -135,6 +165,7 @@ pub fn tap_with_second_finger(tab: BrowserTab, target: Str) {
 }
 
 pub fn point_at_pantry_lock(tab: BrowserTab) {
-  tab.point_at(canvas, 640.0, (tab.bounding_box(canvas).height - 480.0) / 2.0 + 130.0)
+  pixel = pixel_of(tab, Game(dungeons.all[0]), Vector { x: 600.0, y: 130.0 })
+  tab.point_at(canvas, pixel.x, pixel.y)
   tab.pointer_down()
 }
