@@ -276,7 +276,7 @@ test "an attempt with no squaring up plays as it always has, to the last bit of 
 }
 
 // These are from before a key could turn about its tip.
-test "so does an attempt that squares up anywhere but at a keyhole" {
+test "an attempt that squares up anywhere but at a keyhole matches its digest of every tick" {
   set_time_limit(120s)
   digests = all.map(plan => digest_of_play(plan, game => {
     game.ticks % 37 == 0 and not game.locks.any(lock => lock.is_at_mouth(game.pose().tip()))
