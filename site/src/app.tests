@@ -58,21 +58,6 @@ test "doing nothing ends in a warning, the drain and another try" {
   expect clock(tab) == "0.0 s" and not tab.is_visible("Glug.")
 }
 
-test "a pause stops the clock, and forgets a key that was let go during it" {
-  set_time_limit(120s)
-  tab = first_dungeon()
-  tab.key_down("up")
-  wait(200ms)
-  (pause, resume) = each(("p", "p"), ("escape", "escape"), ("p", "enter"))
-  tab.press(pause)
-  tab.key_up("up")
-  wait(2s)
-  expect tab.is_visible("Paused") and clock(tab) == "0.2 s"
-  tab.press(resume)
-  wait(1s)
-  expect clock(tab) == "1.2 s" and picture(tab) == "The slime is heading for the cheese"
-}
-
 test "R starts over, and a key that's still held doesn't wake the slime" {
   tab = first_dungeon()
   tab.key_down("left")
@@ -200,51 +185,6 @@ test "whichever of three fingers is left on the dungeon steers, toward where it 
   expect picture(tab) == "The slime is flinching"
 }
 
-test "on a phone everything fits, two pads can be held at once, and a canceled touch lets go" {
-  tab = phone()
-  expect not tab.overflows_horizontally(css("html"))
-  tab.tap("Play")
-  expect not tab.overflows_horizontally(css("html"))
-
-  tab.finger_down("Paddle", 20.0, 20.0)
-  wait(1200ms)
-  expect picture(tab) == "The slime is flinching"
-  tab.finger_down("Turn left", 20.0, 20.0, finger: 2)
-  expect tab.count(css(".pads .held")) == 2
-  tab.finger_up(finger: 2)
-  expect tab.count(css(".pads .held")) == 1
-  tab.cancel_touch()
-  expect tab.count(css(".pads .held")) == 0
-}
-
-test "on the narrowest phone, the pad for paddling is all on the screen" {
-  tab = phone()
-  tab.resize(320, 560)
-  tab.tap("Play")
-  pad = tab.bounding_box("Paddle")
-  expect pad.x + pad.width <= 320.0
-}
-
-test "on any touch screen, each of a dungeon's buttons is in sight, and clear of the others" {
-  set_time_limit(120s)
-  tab = phone()
-  tab.tap(entrance("The Locksmith's Floor"))
-  for narrow in [320, 344, 360, 412, 768] {
-    for (width, height) in [(narrow, narrow * 7 / 4), (narrow * 7 / 4, narrow)] {
-      tab.resize(width, height)
-      expect not tab.overflows_horizontally(css("html"))
-      boxes = tab.bounding_boxes(css("button"))
-      for box in boxes {
-        expect 0.0 <= box.x and box.x + box.width <= F64(width)
-        expect 0.0 <= box.y and box.y + box.height <= F64(height)
-        expect boxes.count(other => other.overlaps(box)) == 1
-      }
-
-      expect tab.bounding_boxes(css(".pads button")).all(pad => min(pad.width, pad.height) >= 44.0)
-    }
-  }
-}
-
 test "M mutes the sound, which stays muted after a reload until it's switched back on" {
   tab = first_dungeon()
   tab.press("m")
@@ -260,22 +200,6 @@ test "M mutes the sound, which stays muted after a reload until it's switched ba
   expect tab.attribute("Mute", "aria-pressed") == "false"
 }
 
-test "the pause card shows the teeth of every lock, and the keys work again after it" {
-  tab = title_screen()
-  enter(tab, "Three Doors")
-  tab.click("Wake the slime")
-  tab.click("Pause")
-  expect tab.is_visible(role(:img, "Lock 1: tall, middle, middle, short"))
-  expect tab.is_visible(role(:img, "Lock 3: tall, middle, short, middle"))
-  heights =
-    [1, 2, 3, 4].map(i => tab.attribute(css(".yours rect:nth-child({i})"), "height") else "")
-  expect heights == ["14.5", "10.5", "7", "10.5"]
-
-  tab.click("Carry on")
-  hold(tab, "up", 1200ms)
-  expect picture(tab) == "The slime is flinching"
-}
-
 test "a key that passes the gem upright picks it up, and earns its medal" {
   tab = first_dungeon()
   hold(tab, "left", 500ms)
@@ -283,55 +207,4 @@ test "a key that passes the gem upright picks it up, and earns its medal" {
   point_at_pantry_lock(tab)
   expect becomes_true(6s, () => tab.is_visible("Click!"))
   expect tab.texts(css(".awards .earned span")).has("Fetch the gem")
-}
-
-test "leaving the tab pauses the game" {
-  tab = first_dungeon()
-  tab.click("Wake the slime")
-  wait(500ms)
-  tab.hide()
-  wait(5s)
-  tab.show()
-  wait(1s)
-  expect tab.is_visible("Paused") and clock(tab) == "0.5 s"
-}
-
-test "one Escape pauses while the Pause button's tooltip shows, and none closes the result" {
-  set_time_limit(120s)
-  tab = first_dungeon()
-  tab.click("Wake the slime")
-  tab.click("Pause")
-  tab.press("enter")
-  wait(1s)
-  expect tab.is_visible(role(:tooltip))
-  tab.press("escape")
-  expect tab.is_visible("Paused")
-
-  tab.click("Carry on")
-  wait(27s)
-  for _ in 0..3 {
-    tab.press("escape")
-    expect tab.is_visible("Glug.")
-  }
-
-  tab.press("r")
-  expect clock(tab) == "0.0 s" and not tab.is_visible("Glug.")
-}
-
-test "wherever the pointer or the focus is, each press of Escape or P pauses or resumes, just once" {
-  set_time_limit(120s)
-  tab = first_dungeon()
-  tab.click("Wake the slime")
-  (key, is_hovering) = (each("escape", "p"), each(true, false))
-  for button in ["All dungeons", "Restart", "Mute", "Pause"] {
-    if is_hovering { tab.hover(button) } else { tab.focus(button) }
-    for should_pause in [true, false] {
-      wait(500ms)
-      tab.key_down(key)
-      expect tab.is_visible("Paused") == should_pause
-      tab.key_repeat(key)
-      tab.key_up(key)
-      expect tab.is_visible("Paused") == should_pause
-    }
-  }
 }

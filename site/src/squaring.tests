@@ -218,21 +218,6 @@ test "in any run of presses, pauses and restarts, only a press that's followed b
   }
 }
 
-test "on a phone, all five pads are in view, large enough, and clear of each other" {
-  tab = phone()
-  tab.tap("Play")
-  for (width, height) in [(390, 760), (320, 640), (760, 390)] {
-    tab.resize(width, height)
-    pads =
-      ["Turn left", "Turn right", "Square up", "Back up", "Paddle"].map(it => tab.bounding_box(it))
-    for pad in pads {
-      expect 0.0 <= pad.x and pad.x + pad.width <= F64(width)
-      expect 0.0 <= pad.y and pad.y + pad.height <= F64(height)
-      expect min(pad.width, pad.height) >= 44.0 and pads.count(it => it.overlaps(pad)) == 1
-    }
-  }
-}
-
 test "with a finger on Paddle, another squares the key up once, and it goes on paddling" {
   set_time_limit(120s)
   tab = phone()

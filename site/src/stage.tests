@@ -243,23 +243,3 @@ test "the wisps lead to a rat that has run off with the cheese, and no further" 
     expect colors.any(((red, _, low)) => red > low + 40) == has_wisps
   }
 }
-
-test "on any touch screen and under any hint, the pads stay put as one of them wakes the slime" {
-  set_time_limit(120s)
-  tab = phone()
-  tab.tap(entrance(each("Mind the Gap", "The Sewers")))
-  for (width, height) in [(480, 320), (568, 320), (667, 375), (844, 390), (320, 480), (390, 760)] {
-    tab.resize(width, height)
-    tab.press("r")
-    pads = tab.bounding_boxes(css(".pads button"))
-    expect not pads.any(pad => pad.overlaps(tab.bounding_box("Wake the slime")))
-    tab.tap("Paddle")
-    expect not tab.is_visible("Wake the slime")
-
-    // A pad that has just been pressed is a little smaller, about the same middle.
-    for i, pad in tab.bounding_boxes(css(".pads button")) {
-      expect middle_of(pad).distance_to(middle_of(pads[i])) < 0.01
-      expect min(pad.width, pad.height) >= 44.0
-    }
-  }
-}

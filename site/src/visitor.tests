@@ -1,5 +1,5 @@
 // Steps that the page's tests share.
-import test_tabs { BoundingBox, BrowserTab, css, open_blank_tab, wait }
+import test_tabs { BoundingBox, BrowserTab, becomes_true, css, open_blank_tab, wait }
 import ./rules/dungeons
 import ./rules/game { Game }
 import ./rules/helpers { run }
@@ -168,4 +168,18 @@ pub fn point_at_pantry_lock(tab: BrowserTab) {
   pixel = pixel_of(tab, Game(dungeons.all[0]), Vector { x: 600.0, y: 130.0 })
   tab.point_at(canvas, pixel.x, pixel.y)
   tab.pointer_down()
+}
+
+pub type Screen = asleep | playing | paused | won | lost
+
+// Shows a screen of The Pantry afresh, with the sound on.
+pub fn show(tab: BrowserTab, screen: Screen) {
+  tab.store(:local, "muted", none)
+  if not tab.is_visible(css(".dungeon")) { tab.press_in(css("li:first-child button"), "enter") }
+  tab.press("r")
+  if screen == :won { dock_in_the_pantry(tab) } else if screen != :asleep { tab.press("space") }
+  if screen == :paused { tab.press("p") }
+  if screen is :won | :lost {
+    expect becomes_true(30s, () => tab.is_visible(css("dialog")))
+  }
 }

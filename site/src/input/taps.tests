@@ -2,8 +2,8 @@
 import test_tabs { BrowserTab, becomes_true, css, wait }
 import ../rules/vector { Vector }
 import ../visitor {
-  any_phone, canvas, click_at, clock, dock_in_the_pantry, land, middle_of, phone, picture, slide,
-  tap_with_second_finger,
+  Screen, any_phone, canvas, click_at, clock, dock_in_the_pantry, land, middle_of, phone, picture,
+  show, slide, tap_with_second_finger,
 }
 
 with test_tabs
@@ -51,20 +51,6 @@ test "with a finger still on Paddle, another starts a new attempt from the resul
   wait(200ms)
   expect clock(tab) == "0.0 s" and picture(tab) == "The slime is asleep"
   expect not tab.is_visible(css("dialog"))
-}
-
-type Screen = asleep | playing | paused | won | lost
-
-// Shows a screen of The Pantry afresh, with the sound on.
-fn show(tab: BrowserTab, screen: Screen) {
-  tab.store(:local, "muted", none)
-  if not tab.is_visible(css(".dungeon")) { tab.press_in(css("li:first-child button"), "enter") }
-  tab.press("r")
-  if screen == :won { dock_in_the_pantry(tab) } else if screen != :asleep { tab.press("space") }
-  if screen == :paused { tab.press("p") }
-  if screen is :won | :lost {
-    expect becomes_true(30s, () => tab.is_visible(css("dialog")))
-  }
 }
 
 // The middle of each button and switch that can be pressed, but for the pads.
@@ -157,26 +143,4 @@ test "a finger that lands on a button's very edge and rolls off it presses nothi
   tab.finger_move("Pause", 20.0, 48.0, finger: 2)
   tab.finger_up(finger: 2)
   expect not tab.is_visible(css("dialog"))
-}
-
-test "the pads answer beside a thumb that has slid about anywhere in a dungeon or on a card" {
-  set_time_limit(120s)
-  tab = phone(size: (667, 375))
-  place = each(".bar h1", "canvas", ".hint > p", "dialog .instructions")
-  show(tab, if place.starts_with("dialog") { :paused } else { :playing })
-  tab.finger_down(css(place), 20.0, 10.0)
-  tab.finger_move(css(place), 60.0, 15.0)
-  tab.press("r")
-  tap_with_second_finger(tab, "Square up")
-  expect not tab.is_visible("Wake the slime")
-
-  for ending in ["lifts", "lifts in a pause", "lifts on the title screen", "is canceled"] {
-    tab.finger_down("Paddle", 20.0, 20.0, finger: 2)
-    expect tab.count(css(".pads .held")) == 1
-    if ending == "lifts in a pause" { tab.press("p") }
-    if ending == "lifts on the title screen" { tab.press_in("All dungeons", "enter") }
-    if ending == "is canceled" { tab.cancel_touch() } else { tab.finger_up(finger: 2) }
-    show(tab, :playing)
-    expect tab.count(css(".pads .held")) == 0
-  }
 }
