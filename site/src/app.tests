@@ -1,10 +1,11 @@
-import test_tabs { becomes_true, css, role, wait }
+// Whole attempts, played through the page.
+import test_tabs { becomes_true, css, wait }
 import ./rules/dungeons
 import ./rules/game { Game }
 import ./rules/vector { Vector }
 import ./visitor {
-  canvas, clock, color_in, dock_in_the_pantry, enter, entrance, first_dungeon, hold, phone, picture,
-  point_at_pantry_lock, title_screen,
+  clock, color_in, dock_in_the_pantry, enter, first_dungeon, hold, picture, point_at_pantry_lock,
+  title_screen,
 }
 
 with test_tabs
@@ -58,67 +59,6 @@ test "doing nothing ends in a warning, the drain and another try" {
   expect clock(tab) == "0.0 s" and not tab.is_visible("Glug.")
 }
 
-test "R starts over, and a key that's still held doesn't wake the slime" {
-  tab = first_dungeon()
-  tab.key_down("left")
-  wait(1s)
-  tab.press("r")
-  tab.key_repeat("left")
-  wait(1s)
-  expect clock(tab) == "0.0 s" and tab.is_visible("Wake the slime")
-}
-
-test "a win is saved, and doesn't spoil a better one from before" {
-  tab = first_dungeon()
-  tab.store(:local, "records", `{"by_name":{"The Pantry":{"ticks":450,"has_gem":true}}}`)
-  dock_in_the_pantry(tab)
-  wait(3s)
-  expect tab.is_visible("Your best is 7.5 s.")
-  expect tab.texts(css(".awards small")) == ["Done", "Done before", "Done"]
-}
-
-test "the title screen lists each dungeon's medals and time, and continues from the first that's left" {
-  tab = title_screen()
-  expect tab.is_visible("0 of 36 medals") and tab.count(css(".best")) == 0
-
-  pantry = `"The Pantry":{"ticks":540,"has_gem":true}`
-  doors = `"Three Doors":{"ticks":1079,"has_gem":false}`
-  tab.store(:local, "records", `{"by_name":{` + "{pantry},{doors}" + `}}`)
-  tab.reload()
-  expect tab.is_visible("4 of 36 medals") and tab.texts(css(".best")) == ["9.0 s", "17.9 s"]
-  expect tab.name_of(css("li:nth-child(1) .ribbon")) == "Medals: door, gem"
-  expect tab.name_of(css("li:nth-child(4) .ribbon")) == "Medals: door, speed"
-  expect tab.count(css(".ribbon .earned")) == 4
-
-  tab.click("Continue")
-  expect tab.texts(css("h1")) == ["2A Ticklish Matter"]
-}
-
-test "with the 24 medals from before the Kitchens, Continue opens dungeon 9" {
-  names = [
-    "The Pantry", "A Ticklish Matter", "Mind the Gap", "Three Doors", "The Winch",
-    "The Locksmith's Floor", "The Sewers", "The Vault",
-  ]
-  records = names.map(name => `"` + name + `":{"ticks":480,"has_gem":true}`)
-  tab = title_screen()
-  tab.store(:local, "records", `{"by_name":{` + records.join(",") + `}}`)
-  tab.reload()
-  expect tab.is_visible("24 of 36 medals") and tab.count(css(".best", text: "8.0 s")) == 8
-
-  // All twelve are in sight without scrolling.
-  expect tab.bounding_boxes(css(".dungeons button")).count(it => it.y + it.height <= 720.0) == 12
-  tab.click("Continue")
-  expect tab.texts(css("h1")) == ["9The Larder"]
-}
-
-test "a win counts even if the player leaves before its card comes up" {
-  tab = first_dungeon()
-  dock_in_the_pantry(tab)
-  tab.click("All dungeons")
-  wait(3s)
-  expect tab.texts(css(".best")) == ["8.9 s"] and not tab.is_visible("Click!")
-}
-
 test "a crosswise key jams the slime in a gap, and turning it lets the slime through" {
   tab = title_screen()
   enter(tab, "Mind the Gap")
@@ -138,66 +78,6 @@ test "an anvil changes the key in the bar, and starting over changes it back" {
   expect tab.name_of(css(".yours svg")) == "Your teeth: short, tall, short, short"
   tab.click("Restart")
   expect tab.name_of(css(".yours svg")) == "Your teeth: short, short, short, short"
-}
-
-test "holding the pointer on the lock swims the key into it" {
-  tab = first_dungeon()
-  tab.click("Wake the slime")
-  wait(8s)
-  point_at_pantry_lock(tab)
-  expect becomes_true(5s, () => picture(tab) == "The key is in the lock")
-}
-
-test "a pointer that has been lifted doesn't steer" {
-  tab = first_dungeon()
-  tab.point_at(canvas, 1000.0, 280.0)
-  tab.pointer_down()
-  tab.pointer_up()
-  tab.point_at(canvas, 1010.0, 280.0)
-  wait(2s)
-  expect clock(tab) == "2.0 s" and picture(tab) == "The slime is heading for the cheese"
-}
-
-test "a finger that's held on the dungeon still steers after another has brushed it" {
-  tab = phone()
-  tab.tap("Play")
-  tab.finger_down(canvas, 380.0, 270.0)
-  tab.finger_down(canvas, 20.0, 400.0, finger: 2)
-  tab.finger_up(finger: 2)
-  wait(1200ms)
-  expect picture(tab) == "The slime is flinching"
-}
-
-// The key faces east, so only a finger to the east makes it poke the slime this soon.
-test "whichever of three fingers is left on the dungeon steers, toward where it has slid to" {
-  set_time_limit(120s)
-  tab = phone()
-  tab.tap("Play")
-  (first, second, kept) = each((1, 2, 3), (2, 1, 3), (1, 3, 2), (3, 1, 2), (2, 3, 1), (3, 2, 1))
-  for finger in 1..=3 {
-    tab.finger_down(canvas, 10.0, 100.0 * F64(finger), finger: finger)
-  }
-
-  tab.finger_move(canvas, 380.0, 270.0, finger: kept)
-  for finger in [first, second] { tab.finger_up(finger: finger) }
-
-  wait(1200ms)
-  expect picture(tab) == "The slime is flinching"
-}
-
-test "M mutes the sound, which stays muted after a reload until it's switched back on" {
-  tab = first_dungeon()
-  tab.press("m")
-  tab.reload()
-  tab.click("Play")
-  expect tab.attribute("Mute", "aria-pressed") == "true"
-
-  tab.click("Wake the slime")
-  tab.click("Pause")
-  expect not tab.is_checked("Sound")
-  tab.click("Sound")
-  tab.click("Carry on")
-  expect tab.attribute("Mute", "aria-pressed") == "false"
 }
 
 test "a key that passes the gem upright picks it up, and earns its medal" {

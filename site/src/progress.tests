@@ -59,3 +59,20 @@ test "a win in a later dungeon is saved under that dungeon's name, with its exac
   record = `{"ticks":` + "{game.ticks}" + `,"has_gem":` + "{game.gem is none}" + `}`
   expect saved_text(tab) == `{"by_name":{"A Ticklish Matter":` + record + `}}`
 }
+
+test "a win is saved, and doesn't spoil a better one from before" {
+  tab = first_dungeon()
+  tab.store(:local, "records", `{"by_name":{"The Pantry":{"ticks":450,"has_gem":true}}}`)
+  dock_in_the_pantry(tab)
+  wait(3s)
+  expect tab.is_visible("Your best is 7.5 s.")
+  expect tab.texts(css(".awards small")) == ["Done", "Done before", "Done"]
+}
+
+test "a win counts even if the player leaves before its card comes up" {
+  tab = first_dungeon()
+  dock_in_the_pantry(tab)
+  tab.click("All dungeons")
+  wait(3s)
+  expect tab.texts(css(".best")) == ["8.9 s"] and not tab.is_visible("Click!")
+}

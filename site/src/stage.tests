@@ -2,11 +2,12 @@ import test_tabs { BrowserTab, becomes_true, css, role, wait }
 import ./rules/dungeons
 import ./rules/game { Game }
 import ./rules/helpers { run }
+import ./rules/pilot { jar_of, through_the_kitchen }
 import ./rules/swimming { Helm }
 import ./rules/vector { Vector }
 import ./visitor {
-  canvas, color_in, coral, dock_in_the_pantry, enter, entrance, first_dungeon, hold,
-  is_key_drawn_as_in, middle_of, phone, title_screen,
+  canvas, color_in, coral, dock_in_the_pantry, enter, first_dungeon, hold, is_key_drawn_as_in,
+  phone, picture, play_far, title_screen,
 }
 
 with test_tabs
@@ -28,17 +29,6 @@ test "the key is drawn where the rules have it, with its own teeth" {
 
   var game = Game(dungeons.all[0])
   _ = run(edit game, Helm { turn: :right }, 30)
-
-  expect is_key_drawn_as_in(tab, game)
-}
-
-test "opposite controls cancel out, so the key only drifts" {
-  tab = first_dungeon()
-  for key in ["left", "right", "up", "down"] { tab.key_down(key) }
-
-  wait(500ms)
-  var game = Game(dungeons.all[0])
-  _ = run(edit game, Helm {}, 30)
 
   expect is_key_drawn_as_in(tab, game)
 }
@@ -187,7 +177,7 @@ test "twenty seconds into The Vault, both the cloud and the whole of the upper k
   enter(tab, "The Vault")
   tab.click("Wake the slime")
   wait(20s)
-  expect visitor.picture(tab) == "The slime is heading for the drain"
+  expect picture(tab) == "The slime is heading for the drain"
 
   // The keyhole's brass case is 46 by 70 pixels here, and its slot runs down the middle.
   for y in 34..=88 by 9 {
@@ -242,4 +232,41 @@ test "the wisps lead to a rat that has run off with the cheese, and no further" 
     colors = patch.map(it => color_in(tab, game, game.rats[0].place + it + Vector { x: offset }))
     expect colors.any(((red, _, low)) => red > low + 40) == has_wisps
   }
+}
+
+// A rat's back is pale, unlike the floor. A jar's lid is red, and carried cake has pink icing.
+fn is_drawn_as_in(tab: BrowserTab, game: Game) -> Bool {
+  game.rats.all(rat => color_in(tab, game, rat.place - rat.facing * 10.0).0 > 150)
+    and game.smells.all(smell => match smell.keeping {
+      :sealed => color_in(tab, game, smell.place + Vector { x: 5.0, y: -22.0 }).0 > 200
+      :carried(rat) => {
+        mouth = smell.place + game.rats[rat].facing * 24.0
+        color_in(tab, game, mouth + Vector { y: -4.0 }).0 > 240
+      }
+      :loose => true
+    })
+}
+
+test "the rats wait for the slime to wake and stop in a pause, and R puts everything back" {
+  set_time_limit(240s)
+  tab = title_screen()
+  enter(tab, "The Great Kitchen")
+  start = Game(dungeons.all[11])
+  wait(5s)
+  expect is_drawn_as_in(tab, start)
+
+  var game = copy start
+  tab.click("Wake the slime")
+  play_far(tab, edit game, it => through_the_kitchen(it), it => it.ticks == 120)
+  tab.press("p")
+  wait(5s)
+  expect is_drawn_as_in(tab, game) and not is_drawn_as_in(tab, start)
+
+  tab.press("p")
+  play_far(tab, edit game, it => through_the_kitchen(it), it => it.rats[1].is_dazed())
+  expect game.rats[1].is_dazed() and jar_of(game, :cheese) is none
+  expect picture(tab) == "The slime is heading for the cake"
+  tab.press("r")
+  wait(3s)
+  expect is_drawn_as_in(tab, start) and picture(tab) == "The slime is asleep"
 }

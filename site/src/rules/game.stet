@@ -6,10 +6,10 @@ import ./food { accounts_for, are_unbitten, are_uneaten, are_well_kept, is_all_a
 import ./key { Pose, Teeth, Tooth }
 import ./lock { Lock, Refusal }
 import ./pilfering { have_had_turns }
-import ./plan { Anvil, Lure, Plan }
+import ./plan { Anvil, Plan }
 import ./rat { Rat }
 import ./scent { Scent }
-import ./slime { Slime, crawl_speed, flinch_speed }
+import ./slime { crawl_speed, flinch_speed }
 import ./smell { Smell, are_fresh }
 import ./snap
 import ./swimming { Helm }

@@ -1,6 +1,7 @@
 // A stand-in for a player. It has only the player's controls.
 import ./game { Game }
 import ./lock { Lock }
+import ./plan { Lure }
 import ./scent { Scent }
 import ./swimming { Helm }
 import ./vector { Vector }
@@ -118,4 +119,42 @@ pub fn finish(edit game: Game) {
     herd_to(edit game, porch, within: 55.0)
     steer(edit game, it => dock(it, lock), it => it.heart().distance_to(porch) > 110.0)
   }
+}
+
+pub fn through_the_vault(game: Game) -> Helm {
+  lock = game.locks[1]
+  if game.heart().distance_to(lock.mouth) < 120.0 { return dock(game, lock) }
+  if game.teeth == lock.teeth {
+    return herd(game, Scent(game.floor, lock.mouth - lock.inward * 40.0))
+  }
+
+  if game.winch is some(winch) and not winch.is_open() {
+    if game.heart().distance_to(winch.plate) < 190.0 { return lie_crosswise(game) }
+  }
+
+  anvil = game.anvils.first_where(it => {
+    game.teeth[it.cut.position] != it.cut.tooth and game.heart().distance_to(it.place) < 110.0
+  })
+
+  if anvil is some(it) { return reach_for(game, it.place) }
+
+  // After the cake, the nearest drain is back through the gate.
+  is_turning_back = game.heart().y > 400.0 and game.craving() is some(it) and it.place.y < 400.0
+  if not is_turning_back { return ride(game) }
+  herd(game, Scent(game.floor, game.anvils[1].place))
+}
+
+pub fn jar_of(game: Game, food: Lure) -> Vector? {
+  game.smells.first_where(smell => smell.lure == food and smell.keeping == :sealed)?.place
+}
+
+pub fn through_the_kitchen(game: Game) -> Helm {
+  if jar_of(game, :mushroom) is some(jar) { return reach_for(game, jar) }
+  if game.teeth != game.locks[1].teeth { return reach_for(game, game.anvils[0].place) }
+  if jar_of(game, :cheese) is some(jar) { return reach_for(game, jar) }
+  if game.heart().distance_to(game.locks[1].mouth) < 100.0 { return dock(game, game.locks[1]) }
+
+  if game.heart().x < 520.0 and jar_of(game, :ham) is some(jar) { return reach_for(game, jar) }
+
+  Helm {}
 }

@@ -1,5 +1,6 @@
 import ../helpers { hall, run }
 import ../pilot
+import ../plan { Lure }
 
 test "a far smell wins if it's strong enough" {
   var game = hall("#k........S..m......#")
