@@ -88,3 +88,19 @@ test "a key that passes the gem upright picks it up, and earns its medal" {
   expect becomes_true(6s, () => tab.is_visible("Click!"))
   expect tab.texts(css(".awards .earned span")).has("Fetch the gem")
 }
+
+test "README.md's steps win The Pantry, for a player who's prompt or four seconds late" {
+  set_time_limit(120s)
+  tab = first_dungeon()
+  tab.click("Wake the slime")
+  wait(10s)
+  expect clock(tab) == "10.0 s" and picture(tab) == "The slime is eating the cheese"
+  (delay, turn) = each((0s, 400ms), (0s, 600ms), (4s, 500ms))
+  wait(delay)
+  hold(tab, "left", turn)
+  wait(300ms)
+  tab.press("space")
+  wait(300ms)
+  hold(tab, "up", 2s)
+  expect becomes_true(2s, () => tab.has_text(css("main"), "You opened The Pantry"))
+}
