@@ -66,12 +66,6 @@ pub spec fn are_uneaten(now: [Smell], before: [Smell]) -> Bool {
 // If the rest of a tick bites nothing, then whatever accounts for the feeding accounts for it all.
 pub proof fn feeding_adds_up(fed: [Smell], unfed: [Smell], before: [Smell], thrust: Pose?) {
   require are_unbitten(unfed, before, thrust)
-  require identical(fed, unfed)
-    or any gone in 0..=unfed.size { accounts_for(fed, unfed, gone, none) }
-  claim any gone in 0..=before.size { accounts_for(fed, before, gone, thrust) }
-
-  prove accounts_for(unfed, before, before.size, thrust)
-  prove every gone in 0..=unfed.size {
-    if accounts_for(fed, unfed, gone, none) { accounts_for(fed, before, gone, thrust) }
-  }
+  require identical(fed, unfed) or is_all_accounted_for(fed, unfed, none)
+  claim is_all_accounted_for(fed, before, thrust)
 }
